@@ -1,0 +1,3 @@
+expect Target.from_chars(['-', '|']) is none
+expect Target.from_chars([' ', '?'])?.placeholder() == '?'
+expect Target.from_chars([' ', '-'])?.placeholder() == ' '
