@@ -1,0 +1,24 @@
+fn nearest_to(originals: Str, among: Str) -> Text {
+  screen = Target.from_chars(" {among}".char_list()) else panic("it has a space")
+  known = Glossary.look_up("{originals}{among}".char_list())
+  pieces = pieces_of(screen, known)
+  shapes = originals.char_list().filter_map(char => known.drawn_shape(char))
+  Text.from_chars(shapes.map(lines => pieces[nearest(lines, pieces)].char))
+}
+
+test "a character that the target has is its own nearest" {
+  expect nearest_to("─┄╌━═╭┌╶", "-=+─┄╌━═╭┌╶") == "─┄╌━═╭┌╶"
+}
+
+test "arcs and dashes become solid, and heavy lines double" {
+  expect nearest_to("╭┄━┏", "╌─═┌╔") == "┌─═╔"
+}
+
+test "a half line is carried straight on" { expect nearest_to("╶╷╺", "┌└╒─│═") == "─│═" }
+
+test "ASCII is used only where it has a better outline" {
+  expect nearest_to("╬─", "+-┼") == "┼-"
+  expect nearest_to("╔═║├─╵", "-=|+") == "+=|+-|"
+}
+
+test "a line that can't be drawn becomes the placeholder" { expect nearest_to("│", "─?") == "?" }
