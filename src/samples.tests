@@ -1,0 +1,43 @@
+// Targets and generated art for the other tests.
+import ./code_page { CodePage }
+import ./fit
+import ./glossary { Glossary }
+import ./picture { Picture }
+import ./target { Target }
+
+pub fn page(name: Str) -> Target {
+  found = CodePage.named(name) else panic("Python has this code page")
+  Target.from_chars(found.chars()) else panic("it has a space")
+}
+
+pub fn only(chars: Str) -> Target {
+  Target.from_chars(" {chars}".char_list()) else panic("it has a space")
+}
+
+pub fn glossary_for(art: Str, screen: Target) -> Glossary {
+  Glossary.look_up(art.char_list() + screen.chars.keys())
+}
+
+pub fn fitted(art: Str, screen: Target) -> Text {
+  fit.fit(Picture.parse(art), screen, glossary_for(art, screen)).text()
+}
+
+// One of each kind of thing that's awkward to lay out.
+pub table Oddity  | written: Str {
+  letter          | "a"
+  space           | " "
+  tab             | "\t"
+  newline         | "\n"
+  crlf            | "\r\n"
+  accent          | "\u{301}"
+  byte_order_mark | "\u{feff}"
+  wide            | "猫"
+  emoji           | "👩‍💻"
+  thai_vowel      | "\u{e33}"
+  block           | "▛"
+  light           | "─"
+  heavy           | "╋"
+  diagonal        | "╳"
+}
+
+pub fn write(oddities: [Oddity]) -> Text { oddities.map(oddity => oddity.written).join("") }
