@@ -1,4 +1,5 @@
 // Redraws a picture in the target's characters.
+import ./drawing
 import ./glossary { Glossary }
 import ./lookalike
 import ./palette { Piece }
@@ -29,23 +30,10 @@ pub fn fit(art: Picture, target: Target, glossary: Glossary) -> Picture {
   if fits(art, target) { return art }
 
   pieces = palette.pieces_of(target, glossary)
-  choices = choose_pieces(art, glossary, pieces)
+  choices = drawing.choose_pieces(art, glossary, pieces)
   var rows = List<Row>()
   for at, row in art.rows { rows.push(fit_row(row, at, target, pieces, choices)) }
   Picture { rows }
-}
-
-fn choose_pieces(art: Picture, glossary: Glossary, pieces: [Piece]) -> Map<Place, Int> {
-  var choices = Map<Place, Int>()
-  for row, line in art.rows {
-    for column, cell in line.cells {
-      if cell.first() is some(char) and glossary.drawn_shape(char) is some(lines) {
-        choices[Place { row, column }] = palette.nearest(lines, pieces)
-      }
-    }
-  }
-
-  choices
 }
 
 fn fit_row(

@@ -41,3 +41,14 @@ pub table Oddity  | written: Str {
 }
 
 pub fn write(oddities: [Oddity]) -> Text { oddities.map(oddity => oddity.written).join("") }
+
+// A position in Unicode's Box Drawing block.
+pub type BoxCode = Int where 0 <= it < 128
+
+pub fn boxes(codes: [BoxCode]) -> Text {
+  Text.from_chars(
+    codes.map(code => Char.of(u32(0x2500 + code)) else panic("the block has no gaps"))
+  )
+}
+
+pub fn tangle(rows: [List<BoxCode>]) -> Text { rows.map(row => boxes(row)).join("\n") }

@@ -1,0 +1,56 @@
+import ./samples { BoxCode, fitted, glossary_for, only, page, tangle }
+import ./shape { Side }
+import ./target { Target }
+
+test "a frame changes weight when its junction is missing" {
+  art = """
+    ╔═╤═╗
+    ║ │ ║
+    ╚═╧═╝ ┌─
+    """
+  expect fitted(art, page("cp850")) == """
+    ╔═╦═╗
+    ║ ║ ║
+    ╚═╩═╝ ┌─
+    """
+}
+
+test "a frame changes weight when its corners are missing" {
+  expect fitted("┏━┓\n┗━┛", only("━┃─│┌┐└┘")) == "┌─┐\n└─┘"
+}
+
+fn is_all_joined(art: Str, screen: Target) -> Bool {
+  known = glossary_for(art, screen)
+  output = Picture.parse(fitted(art, screen))
+  figure.find_all(Picture.parse(art), known).all(nodes => nodes.all(node => node.links.all(link => {
+    near = arm_at(output, node.place, link.side, known)
+    link.join.holds(near, arm_at(output, nodes[link.to].place, link.side.opposite(), known))
+  })))
+}
+
+fn arm_at(output: Picture, place: Place, side: Side, known: Glossary) -> Weight? {
+  known.fitted_shape(try output.char_at(place))?.arm(side)
+}
+
+table Page | label: Str {
+  cp437    | "cp437"
+  cp850    | "cp850"
+  cp864    | "cp864"
+  koi8_u   | "koi8-u"
+  ascii    | "ascii"
+}
+
+test "no line breaks in a real code page" (rows: List<List<BoxCode>>, chosen: Page) {
+  expect is_all_joined(tangle(rows), page(chosen.label))
+}
+
+test "ASCII stays out of the frames if the code page has lines" (
+  rows: List<List<BoxCode>>,
+  chosen: Page,
+) {
+  if chosen is not :ascii {
+    expect fitted(tangle(rows), page(chosen.label))
+      .char_list()
+      .all(char => shape.stand_in(char) is none)
+  }
+}
