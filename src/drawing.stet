@@ -9,7 +9,8 @@ import ./shape { Shape, Weight }
 pub fn choose_pieces(art: Picture, glossary: Glossary, pieces: [Piece]) -> Map<Place, Int> {
   var choices = Map<Place, Int>()
   for nodes in figure.find_all(art, glossary) {
-    drawing = first_draft(nodes, pieces)
+    var drawing = first_draft(nodes, pieces)
+    drawing.improve()
     for at, node in nodes { choices[node.place] = drawing.chosen[at] }
   }
 
@@ -67,4 +68,83 @@ fn Drawing.cost(self) -> Cost {
   var total = Cost {}
   for at in 0..@nodes.size { total = total.plus(@cost_as(at, @shape(at))) }
   total
+}
+
+// A node's position and a piece's.
+type Change = (Int, Int)
+
+// Every cell of a long line suggests the same change to all of it, so a round stops trying a change
+// after this many failures. That keeps a round's failed work in proportion to the figure's size.
+const max_failures = 8
+
+// Tries changes until a whole round finds none that helps. Each lowers the cost, so this ends.
+fn Drawing.improve(edit self) {
+  loop {
+    var failures = Map<Change, Int>(), has_improved = false
+    for at in 0..@nodes.size {
+      for piece in @promising_pieces(at) {
+        if @try_change(at, piece, edit failures) {
+          has_improved = true
+          break
+        }
+      }
+    }
+
+    if not has_improved { return }
+  }
+}
+
+// Returns the pieces that are nearer to the original or would mend a break, nearest first.
+fn Drawing.promising_pieces(self, at: Int) -> List<Int> {
+  node = @nodes[at]
+  current = palette.distance(node.shape, @shape(at))
+  broken = node.links.filter(link => @breaks(link, @shape(at)))
+  var found = List<(Cost, Int)>()
+  for position, piece in @pieces {
+    distance = palette.distance(node.shape, piece.shape)
+    may_mend = broken.any(link => piece.shape.arm(link.side) is not none)
+    if distance < current or may_mend { found.push((distance, position)) }
+  }
+
+  found.sorted().map(((_, position)) => position)
+}
+
+// Gives a node a new piece, and carries the change along each line that it would break. No node
+// changes twice. If the figure is no better for it, puts everything back and returns false.
+fn Drawing.try_change(edit self, start: Int, piece: Int, edit failures: Map<Change, Int>) -> Bool {
+  var previous = Map<Int, Int>(), before = Cost {}, after = Cost {}, waiting = Deque<Int>()
+  waiting.push_back(start)
+  while waiting.pop_front() is some(at) {
+    if previous.has(at) { continue }
+
+    replacement = if at == start { piece } else { @best_match(at, previous) }
+    if failures.get((at, replacement)) == max_failures { break }
+
+    previous[at] = @chosen[at]
+    before = before.plus(@cost_as(at, @shape(at)))
+    @chosen[at] = replacement
+    after = after.plus(@cost_as(at, @shape(at)))
+    for link in @nodes[at].links {
+      if @breaks(link, @shape(at)) { waiting.push_back(link.to) }
+    }
+  }
+
+  if after < before { return true }
+
+  for at, original in previous {
+    failures.increment((at, @chosen[at]))
+    @chosen[at] = original
+  }
+
+  false
+}
+
+// Returns the piece that joins the neighbors that have changed, keeps the node's outline, and
+// disturbs the fewest other neighbors, in that order.
+fn Drawing.best_match(self, at: Int, changed: Map<Int, Int>) -> Int {
+  settled = @nodes[at].links.filter(link => changed.has(link.to))
+  @pieces.find_min_by(piece => {
+    cost = @cost_as(at, piece.shape)
+    (settled.count(link => @breaks(link, piece.shape)), cost.outline, cost.breaks, cost.looks)
+  }) else panic("there's a placeholder")
 }

@@ -1,4 +1,4 @@
-import ./samples { BoxCode, fitted, glossary_for, only, page, tangle }
+import ./samples { BoxCode, boxes, fitted, glossary_for, only, page, tangle }
 import ./shape { Side }
 import ./target { Target }
 
@@ -17,6 +17,42 @@ test "a frame changes weight when its junction is missing" {
 
 test "a frame changes weight when its corners are missing" {
   expect fitted("┏━┓\n┗━┛", only("━┃─│┌┐└┘")) == "┌─┐\n└─┘"
+}
+
+test "only the strokes that have to change do" {
+  art = """
+    ┏━━━━━┱─┐
+    ┠─────╂─┤
+    ┗━━━━━┹─┘
+    """
+  expect fitted(art, page("cp437")) == """
+    ╔═════╦═╕
+    ╟─────╫─┤
+    ╚═════╩═╛
+    """
+}
+
+test "the shorter part of a stroke gives way" {
+  expect fitted("━━━━╾─", page("cp437")) == "══════"
+  expect fitted("━╾────", page("cp437")) == "──────"
+}
+
+test "weights that the artist mismatched are left alone" {
+  expect fitted("╭──══──━╮", page("cp437")) == "┌──══───┐"
+}
+
+test "a spare arm is better than a break" { expect fitted("┌─┐\n└─┘", only("─│┼")) == "┼─┼\n┼─┼" }
+
+test "improving never makes a figure worse" (rows: List<List<BoxCode>>, set: List<BoxCode>) {
+  screen = only(boxes(set))
+  known = glossary_for(tangle(rows), screen)
+  pieces = palette.pieces_of(screen, known)
+  for nodes in figure.find_all(Picture.parse(tangle(rows)), known) {
+    var drawing = first_draft(nodes, pieces)
+    draft_cost = drawing.cost()
+    drawing.improve()
+    expect drawing.cost() <= draft_cost
+  }
 }
 
 fn is_all_joined(art: Str, screen: Target) -> Bool {
