@@ -11,6 +11,7 @@ const full = "█▓▒#"
 
 // Some characters, and then their substitutes, best first.
 const families: List<(Text, Text)> = [
+  ("\t", blank),
   ("░", sparse),
   ("▒▚▞🮐🮕🮖", half),
   ("▓", dense),

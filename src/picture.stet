@@ -66,6 +66,8 @@ fn parse_row(line: Str, row: Int) -> Row {
 // A tab doesn't count, since it's known which column comes after one.
 pub fn is_control(char: Char) -> Bool { char != '\t' and unicode.category(char) is :control }
 
+pub fn Picture.cell(self, place: Place) -> read Cell { @rows[place.row].cells[place.column] }
+
 // Returns the character that begins at a place, or none if it's covered or outside the picture.
 pub fn Picture.char_at(self, place: Place) -> Char? {
   row = try @rows.get(place.row)

@@ -1,0 +1,69 @@
+// Finds the compromises by comparing two pictures, so it takes nothing on trust from the search.
+import ./figure
+import ./glossary { Glossary }
+import ./lookalike
+import ./picture { Cell, Picture, Place }
+import ./shape { Shape, Side, Weight }
+import ./target { Target }
+
+// A cell gets the first of these that applies to it.
+pub table Mark | symbol: Char | meaning: Str {
+  broken       | '!'          | "a line that joined here is broken"
+  unreadable   | '?'          | "its name wasn't understood, so its lines may not join"
+  missing      | 'x'          | "nothing in the set is like it"
+  arms         | 'a'          | "an arm was added or lost"
+  weight       | 'w'          | "a line changed weight"
+  style        | 's'          | "the same lines in another style"
+  lookalike    | '~'          | "replaced by a lookalike"
+  kept         | '.'          | "unchanged"
+  blank        | ' '          | "blank"
+}
+
+pub data Comparison {
+  art: read Picture,
+  fitted: read Picture,
+  target: read Target,
+  glossary: read Glossary,
+}
+
+// Returns a mark for each cell of the art.
+pub fn Comparison.marks(self) -> List<List<Mark>> {
+  List.filled_by(@art.rows.size, row => @row_marks(row))
+}
+
+fn Comparison.row_marks(self, row: Int) -> List<Mark> {
+  List.filled_by(@art.rows[row].cells.size, column => @mark(Place { row, column }))
+}
+
+fn Comparison.fitted_arm(self, place: Place, side: Side) -> Weight? {
+  @glossary.fitted_shape(try @fitted.char_at(place))?.arm(side)
+}
+
+pub fn Comparison.is_broken(self, place: Place, side: Side) -> Bool {
+  join = figure.join_at(@art, place, side, @glossary) else return false
+  not join.holds(
+    @fitted_arm(place, side),
+    @fitted_arm(figure.neighbor(place, side), side.opposite()),
+  )
+}
+
+fn Comparison.mark(self, place: Place) -> Mark {
+  if Side.all.any(side => @is_broken(place, side)) { return :broken }
+
+  original = @art.char_at(place) else return :blank
+  reading = @glossary.reading(original)
+  before = @art.cell(place)
+  after = @fitted.cell(place)
+  match reading {
+    :unreadable => :unreadable
+    _ if before == after => if original is ' ' | '\t' { :blank } else { :kept }
+    :lines(lines) => line_mark(lines, after, @glossary)
+    :not_box_drawing => if lookalike.find(before, @target) is none { :missing } else { :lookalike }
+  }
+}
+
+fn line_mark(before: Shape, cell: Cell, glossary: Glossary) -> Mark {
+  after = glossary.fitted_shape(cell[0]) else return :missing
+  if Side.all.any(side => (before.arm(side) is none) != (after.arm(side) is none)) { return :arms }
+  if Side.all.any(side => before.arm(side) != after.arm(side)) { :weight } else { :style }
+}

@@ -1,0 +1,35 @@
+import ./samples { fitted, glossary_for, only, page }
+
+fn compare(art: Str, output: Str, screen: Target) -> Text {
+  (before, after, known) = (Picture.parse(art), Picture.parse(output), glossary_for(art, screen))
+  comparison = Comparison { art: before, fitted: after, target: screen, glossary: known }
+  comparison.marks().map(row => Text.from_chars(row.map(mark => mark.symbol))).join("\n")
+}
+
+fn marked(art: Str, screen: Target) -> Text { compare(art, fitted(art, screen), screen) }
+
+test "each kind of compromise has its mark" {
+  expect marked("a ╭ ━ ╵ ★ ╳ 猫.", page("cp437")) == ". s w a ~ ? x ."
+}
+
+test "a break is marked on both sides" {
+  expect marked("┌──\n│\n│", only("─│")) == "!..\n!\n."
+  expect marked("── │", only("?")) == "!! x"
+}
+
+test "lines whose weights no longer match are broken" {
+  expect compare("────", "──══", page("cp437")) == ".!!w"
+  expect compare("────", "--==", page("ascii")) == "s!!w"
+  expect compare("────", "-+==", page("ascii")) == "saww"
+}
+
+test "lines that never joined aren't broken" { expect marked("━┃━", page("cp437")) == "www" }
+
+test "a name that isn't understood is flagged even if the character is kept" {
+  expect marked("─🮯─", only("─🮯")) == ".?."
+}
+
+test "a tab that the set lacks becomes spaces" {
+  expect fitted("\ta", only("a?")) == "        a"
+  expect marked("\ta", only("a?")) == "~       ."
+}
