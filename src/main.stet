@@ -1,11 +1,13 @@
-// boxfit [--to CODE_PAGE | --chars FILE] [--raw] [--out FILE] [ART]
+// boxfit [--to CODE_PAGE | --chars FILE] [--raw] [--out FILE] [--map FILE] [ART]
 import cli
 import io
 import system
 import ./code_page { CodePage }
 import ./fit
 import ./glossary { Glossary }
+import ./marks { Comparison }
 import ./picture { Picture }
+import ./report
 import ./target { Target }
 
 // Fits Unicode text art into an old character set, keeping its lines joined.
@@ -15,12 +17,17 @@ data Options {
   chars: cli.File?,      // fit to the characters in a UTF-8 file instead
   raw: Bool,             // write the code page's own bytes, and not UTF-8
   out: cli.File?,        // write the art here (default: standard output)
+  map: cli.File?,        // write the map of compromises here (default: standard error)
 }
   where chars is none or to is none, "give --to or --chars, but not both",
     chars is none or not raw, "--raw needs a code page, and --chars has none"
 
 Options is cli.Cli {
-  art as "ART", to as "-t --to CODE_PAGE", chars as "--chars FILE", out as "-o --out FILE"
+  art as "ART",
+  to as "-t --to CODE_PAGE",
+  chars as "--chars FILE",
+  out as "-o --out FILE",
+  map as "-m --map FILE"
 }
 
 const default_code_page = "cp437"
@@ -64,11 +71,10 @@ fn encode(fitted: Picture, page: CodePage?) -> List<u8> {
   known.encode(fitted.chars()) else fail Failure.bad_input("the code page has no line endings")
 }
 
-fn refuse_overwriting(input: Path?, output: Path?) {
-  if input is some(source) and output is some(destination) {
-    is_same = io.is_same_file(source, destination) catch e { fail Failure.bad_input("{e}") }
-    if is_same { fail Failure.bad_input("an output would overwrite an input") }
-  }
+fn refuse_same_file(first: Path?, second: Path?, message: Str) {
+  (some(one), some(other)) = (first, second) else return
+  is_same = io.is_same_file(one, other) catch e { fail Failure.bad_input("{e}") }
+  if is_same { fail Failure.bad_input(message) }
 }
 
 fn write(path: Path?, bytes: [u8]) {
@@ -76,15 +82,23 @@ fn write(path: Path?, bytes: [u8]) {
 }
 
 fn run(options: Options) {
+  (out, map) = (options.out?.path(), options.map?.path())
   for input in [options.art?.path(), options.chars?.path()] {
-    refuse_overwriting(input, options.out?.path())
+    for output in [out, map] {
+      refuse_same_file(input, output, "an output would overwrite an input")
+    }
   }
 
   (screen, page) = read_target(options)
   art = read_art(options.art?.path())
   known = Glossary.look_up(art.chars() + screen.chars.keys())
   fitted = fit.fit(art, screen, known)
-  write(options.out?.path(), encode(fitted, if options.raw { page } else { none }))
+  compromises = report.write(Comparison { art, fitted, target: screen, glossary: known })
+  write(out, encode(fitted, if options.raw { page } else { none }))
+
+  // Two names can only be compared once their file exists.
+  refuse_same_file(out, map, "the map would overwrite the fitted art")
+  if map is none { io.print_error(compromises.trim_suffix("\n")) } else { write(map, compromises) }
 }
 
 fn main() -> u8 {

@@ -15,7 +15,7 @@ test "the target is cp437, another code page or a list" with scenarios {
     expect run_command("art").stdout == "┌─┐\n└─┘\n"
     expect run_command("--to ascii", input: frame).stdout == "+-+\n+-+\n"
     expect run_command("--chars set -", input: "\u{feff}{frame}").stdout == "+-+\n+-+\n"
-    expect run_command("", input: "") == CommandResult {}
+    expect run_command("", input: "") == CommandResult { stderr: "\nNo compromises.\n" }
   })
 }
 
@@ -46,10 +46,24 @@ test "an input is never overwritten" with scenarios {
   with_tool(() => {
     expect run_command("art --out ./art") == refusal("an output would overwrite an input")
     expect run_command("art --chars set --out set") == refusal("an output would overwrite an input")
+    expect run_command("art --map art") == refusal("an output would overwrite an input")
     expect read_file("art") == frame
   })
 }
 
 test "output that can't be written exits with 1" with scenarios {
   with_tool(() => { expect run_command("art --out gone/nfo").exit_code == 1 })
+}
+
+test "the map goes to standard error, or to a file of its own" with scenarios {
+  with_tool(() => {
+    map = run_command("art").stderr
+    expect map.starts_with("s.s\ns.s\n\nKey:\n")
+    expect run_command("art --out nfo --map map") == CommandResult {}
+    expect read_file("map") == map
+    expect run_command("art --map gone/map").exit_code == 1
+    expect run_command("art --out new --map ./new")
+      == refusal("the map would overwrite the fitted art")
+    expect read_file("new") == "┌─┐\n└─┘\n"
+  })
 }

@@ -19,6 +19,8 @@ pub table Mark | symbol: Char | meaning: Str {
   blank        | ' '          | "blank"
 }
 
+pub fn Mark.is_compromise(self) -> Bool { self is not :kept and self is not :blank }
+
 pub data Comparison {
   art: read Picture,
   fitted: read Picture,

@@ -1,0 +1,38 @@
+import ./fit
+import ./picture { Picture }
+import ./samples { glossary_for, only }
+
+fn map_of(text: Str, set: Str) -> Text {
+  (art, screen) = (Picture.parse(text), only(set))
+  known = glossary_for(text, screen)
+  fitted = fit.fit(art, screen, known)
+  write(Comparison { art, fitted, target: screen, glossary: known })
+}
+
+test "art that fits has no compromises" { expect map_of("─ │", "─│") == ". .\n\nNo compromises.\n" }
+
+test "the map is followed by its key and the details" {
+  expect map_of("┌━━ ╳\n│ 猫", "─│X?") == """
+    !ww ?
+    ! x\u{20}
+
+    Key:
+    !  2 cells  a line that joined here is broken
+    ?  1 cell   its name wasn't understood, so its lines may not join
+    x  1 cell   nothing in the set is like it
+    w  2 cells  a line changed weight
+
+    Broken joins:
+    row 1, column 1 to row 2, column 1
+
+    Names not understood:
+    ╳  1 cell  U+2573 BOX DRAWINGS LIGHT DIAGONAL CROSS
+
+    Substitutes:
+    ┌   ->  ─  1 cell   U+250C BOX DRAWINGS LIGHT DOWN AND RIGHT
+    ━   ->  ─  2 cells  U+2501 BOX DRAWINGS HEAVY HORIZONTAL
+    ╳   ->  X  1 cell   U+2573 BOX DRAWINGS LIGHT DIAGONAL CROSS
+    猫  ->  ?  1 cell   U+732B CJK UNIFIED IDEOGRAPH-732B
+
+    """
+}
