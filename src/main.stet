@@ -73,7 +73,12 @@ fn encode(fitted: Picture, page: CodePage?) -> List<u8> {
 
 fn refuse_same_file(first: Path?, second: Path?, message: Str) {
   (some(one), some(other)) = (first, second) else return
-  is_same = io.is_same_file(one, other) catch e { fail Failure.bad_input("{e}") }
+
+  // A device such as /dev/null has nothing to overwrite.
+  is_same = (io.is_same_file(one, other) and io.stat(one)?.kind is some(:file)) catch e {
+    fail Failure.bad_input("{e}")
+  }
+
   if is_same { fail Failure.bad_input(message) }
 }
 
