@@ -1,0 +1,69 @@
+#!/usr/bin/env python3
+"""Fits a large random tangle of lines, and checks the written files against the spec's rules."""
+
+import os
+import random
+import subprocess
+from pathlib import Path
+
+# The up, down, left and right arms, written by eye so as not to share the program's reading of names.
+# The weights are light, heavy, double and, for ASCII's +, any.
+ARMS = {entry[0]: entry[1:] for entry in """
+    ─..ll │ll.. ┌.l.l ┐.ll. └l..l ┘l.l. ├ll.l ┤lll. ┬.lll ┴l.ll ┼llll
+    ═..dd ║dd.. ╔.d.d ╗.dd. ╚d..d ╝d.d. ╠dd.d ╣ddd. ╦.ddd ╩d.dd ╬dddd
+    ╒.l.d ╕.ld. ╘l..d ╛l.d. ╞ll.d ╡lld. ╤.ldd ╧l.dd ╪lldd
+    ╓.d.l ╖.dl. ╙d..l ╜d.l. ╟dd.l ╢ddl. ╥.dll ╨d.ll ╫ddll
+    ━..hh ┃hh.. ┏.h.h ┛h.h. ╋hhhh ╃hlhl ┡hl.h ╼..lh ╭.l.l ┄..ll ╹h... ╶...l
+    -..ll =..dd |ll.. +****
+""".split()}
+UP, DOWN, LEFT, RIGHT = range(4)
+
+
+def fit(art, options):
+    Path("art").write_text(art, "utf-8")
+    subprocess.run([os.environ["PROGRAM"], "art", "-o", "out", "-m", "map", *options], check=True)
+    return Path("out").read_text("utf-8"), Path("map").read_text("utf-8")
+
+
+def meetings(rows):
+    """Yields each pair of neighboring places, and the arms that they turn to each other."""
+    arms = {(y, x): ARMS.get(char, "....") for y, row in enumerate(rows) for x, char in enumerate(row)}
+    for y, x in arms:
+        for other, near, far in [((y, x + 1), RIGHT, LEFT), ((y + 1, x), DOWN, UP)]:
+            if other in arms:
+                yield {(y, x), other}, arms[y, x][near] + arms[other][far]
+
+
+def broken_places(art, output):
+    broken = set()
+    for (places, before), (_, after) in zip(meetings(art), meetings(output)):
+        still_joins = "." not in after and (after[0] == after[1] or "*" in after or after == before)
+        if "." not in before and not still_joins:
+            broken |= places
+    return broken
+
+
+def check(rows, options, allowed):
+    """Returns the number of cells that are marked as broken."""
+    output, report = fit("\n".join(rows), options)
+    fitted, marks = output.split("\n"), report.split("\n")[:len(rows)]
+    assert list(map(len, fitted)) == list(map(len, marks)) == list(map(len, rows))
+    assert set(output) <= set(allowed + "\n")
+
+    marked = {(y, x) for y, row in enumerate(marks) for x, mark in enumerate(row) if mark == "!"}
+    assert marked == broken_places(rows, fitted)
+    assert fit(output, options)[0] == output
+    return len(marked)
+
+
+random.seed(1)
+drawn = [char for char in ARMS if not char.isascii()]
+tangle = ["".join(random.choices(drawn, k=random.randint(70, 80))) for _ in range(500)]
+
+for page in ["cp437", "cp850", "koi8-u", "ascii"]:
+    assert check(tangle, ["--to", page], bytes(range(256)).decode(page, "ignore")) == 0
+
+# A set with any cross can join everything, if only by drawing that cross everywhere.
+for listed, has_breaks in [(" ", True), (" -|", True), (" ─│═║╔╗┘└", True), (" ─│═║╔╗┘└╪", False)]:
+    Path("set").write_text(listed, "utf-8")
+    assert (check(tangle, ["--chars", "set"], listed) > 0) == has_breaks, listed
