@@ -15,3 +15,19 @@
 4. If my art already fits, I get it back unchanged.
 5. If a box-drawing character's name can't be understood, I'm told, and its arms aren't guessed.
 6. The files that I name as inputs are never overwritten.
+
+## Other rules
+- A column is a terminal's: a wide character takes two, an accent none, and tabs stop every eight.
+- A wide character or a tab that the set lacks becomes one substitute, padded with spaces.
+- Invisible characters that the set lacks are dropped. One at the start of a row, such as a byte-order
+  mark, has no column, so it isn't on the map.
+- Line endings, LF or CR LF, are kept as they are, and don't have to be in the set.
+- The set has to include a space. What has no substitute becomes `?`, or a space if there's no `?`.
+- A code page is as Python has it, so cp437 has no ☺ or ► among its control codes. List them in a
+  `--chars` file if the screen shows them.
+- Two box-drawing characters joined if they had arms that faced each other, of any weights.
+- `-`, `=`, `|` and `+` are text in the original, and lines only as substitutes. `+` joins any weight.
+- Heavy lines become double where they can, so that they still stand out.
+- A character that's in the set may still change, to stay joined to one that isn't.
+- A name that isn't understood is flagged even when its character is kept.
+- If `--out` and `--map` name one file, it gets the art, and the run fails with no map.

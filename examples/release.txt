@@ -1,0 +1,7 @@
+┏━━━━━━━━━━━━━━━━━━━━━━┓
+┃ ⠁⠿⣿ NÉON DRIFT ★ ⣿⠿⠁ ┃
+┡━━━━━━━┯━━━━━━━━━━━━━━┩
+│ code  │ Bjørn ╳ Zoë  │
+├┄┄┄┄┄┄┄┼┄┄┄┄┄┄┄┄┄┄┄┄┄┄┤
+│ music │ “猫”         │
+╰───────┴──────────────╯

@@ -1,0 +1,1 @@
+ ABCDEFGHIJKLMNOPQRSTUVWXYZ0123456789"#*.:?-|
