@@ -78,9 +78,10 @@ fn candidates(cell: [Char]) -> List<Char> {
   var found: List<Char> = [composed]
   if substitutes.get(composed) is some(choices) { found.extend(choices.char_list()) }
   if braille_shading(composed) is some(choices) { found.extend(choices.char_list()) }
+  if plain_form(composed) is some(plain) { found.push(plain) }
 
-  plain = plain_form(composed) else composed
-  found + [plain, unicode.upper_char(plain), unicode.lower_char(plain)]
+  // Some screens have only one case.
+  found + found.map(unicode.upper_char) + found.map(unicode.lower_char)
 }
 
 // Takes off accents and type styles. It's none for the likes of ½, which would mislead as a 1.

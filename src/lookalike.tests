@@ -7,6 +7,7 @@ test "a letter keeps as much of itself as the target allows" {
   expect found("e\u{301}", "Eeé") == 'é'
   expect found("é", "Ee") == 'e'
   expect found("é", "E") == 'E'
+  expect found("ø", "O") == 'O'
   expect found("\u{ff21}", "A") == 'A'
   expect found("\u{a0}", "") == ' '
 }
