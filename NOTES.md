@@ -30,4 +30,5 @@
 - Heavy lines become double where they can, so that they still stand out.
 - A character that's in the set may still change, to stay joined to one that isn't.
 - A name that isn't understood is flagged even when its character is kept.
+- A character that's newer than Python's unicodedata has no name, so it's treated as text.
 - If `--out` and `--map` name one file, it gets the art, and the run fails with no map.

@@ -47,12 +47,13 @@ These are proved of the grid of cells, for every picture and set, whenever the p
 - The fitted grid has the same rows, the same number of cells in each, and the same line endings.
 - Its cells hold only the target's characters.
 - A grid that already fits comes back unchanged.
-- A cell gets the mark for a break exactly when a line that joined there no longer does, going by the
-  arms that were read from the names.
+- Where two arms met, either both are still there, matching in weight if they did before, or the
+  cell is marked as broken. Finding a cell's neighbors and their arms is only tested.
 
 ## What's only tested
 - Reading text into the grid, with its wide characters, accents and tabs, that each substitute is one
   column wide, and writing out the art and the map.
 - Reading arms from names, flagging the names that aren't understood, and Python's answers.
+- That nothing else is marked as broken, and the map's other marks.
 - The search's choices, including that no line breaks in cp437, cp850, cp864, KOI8-U or ASCII.
 - That a file named as an input is never overwritten.
