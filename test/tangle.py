@@ -6,16 +6,11 @@ import random
 import subprocess
 from pathlib import Path
 
-# The up, down, left and right arms, written by eye so as not to share the program's reading of names.
-# The weights are light, heavy, double and, for ASCII's +, any.
-ARMS = {entry[0]: entry[1:] for entry in """
-    ─..ll │ll.. ┌.l.l ┐.ll. └l..l ┘l.l. ├ll.l ┤lll. ┬.lll ┴l.ll ┼llll
-    ═..dd ║dd.. ╔.d.d ╗.dd. ╚d..d ╝d.d. ╠dd.d ╣ddd. ╦.ddd ╩d.dd ╬dddd
-    ╒.l.d ╕.ld. ╘l..d ╛l.d. ╞ll.d ╡lld. ╤.ldd ╧l.dd ╪lldd
-    ╓.d.l ╖.dl. ╙d..l ╜d.l. ╟dd.l ╢ddl. ╥.dll ╨d.ll ╫ddll
-    ━..hh ┃hh.. ┏.h.h ┛h.h. ╋hhhh ╃hlhl ┡hl.h ╼..lh ╭.l.l ┄..ll ╹h... ╶...l
-    -..ll =..dd |ll.. +****
-""".split()}
+# arms.txt has each character's up, down, left and right arms, written by eye so as not to share the
+# program's reading of names. The weights are light, heavy, double and, for ASCII's +, any.
+BY_EYE = Path(__file__).with_name("arms.txt").read_text("utf-8")
+ARMS = {entry[0]: entry[1:] for entry in f"{BY_EYE} -..ll =..dd |ll.. +****".split()}
+DIAGONALS = "╱╲╳"
 UP, DOWN, LEFT, RIGHT = range(4)
 
 
@@ -52,15 +47,20 @@ def check(rows, options, allowed):
 
     marked = {(y, x) for y, row in enumerate(marks) for x, mark in enumerate(row) if mark == "!"}
     assert marked == broken_places(rows, fitted)
+    for before, after, mark in zip("".join(rows), "".join(fitted), "".join(marks)):
+        assert (mark == "?") == (before in DIAGONALS)
+        assert (mark in ". ") == (before == after and mark not in "!?")
+        assert before == after or before in ARMS or before not in allowed
+
     assert fit(output, options)[0] == output
     return len(marked)
 
 
 random.seed(1)
-drawn = [char for char in ARMS if not char.isascii()]
+drawn = [char for char in ARMS if not char.isascii()] + list(DIAGONALS + " aé★")
 tangle = ["".join(random.choices(drawn, k=random.randint(70, 80))) for _ in range(500)]
 
-for page in ["cp437", "cp850", "koi8-u", "ascii"]:
+for page in ["cp437", "cp850", "cp864", "koi8-u", "ascii"]:
     assert check(tangle, ["--to", page], bytes(range(256)).decode(page, "ignore")) == 0
 
 # A set with any cross can join everything, if only by drawing that cross everywhere.
