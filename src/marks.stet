@@ -40,6 +40,13 @@ pub fn Comparison.marks(self) -> List<List<Mark>> {
     }
   }
 
+  // Two cells whose lines came apart are both marked as broken, and no other cell is.
+  claim every row in 0..result.size {
+    every column in 0..result[row].size {
+      (result[row][column] is :broken) == @borders_gap(row, column)
+    }
+  }
+
   List.filled_by(@art.rows.size, row => @row_marks(row))
 }
 
@@ -81,6 +88,7 @@ spec fn Comparison.arm_before(self, place: Place, side: Side) -> Weight? {
 
 fn Comparison.mark(self, place: Place) -> Mark {
   claim (result is :broken) == @has_break(place)
+  claim (result is :broken) == @borders_gap(place.row, place.column)
 
   if @has_break(place) { return :broken }
 
@@ -100,4 +108,57 @@ fn line_mark(before: Shape, cell: Cell, glossary: Glossary) -> Mark {
   after = glossary.fitted_shape(cell[0]) else return :missing
   if Side.all.any(side => (before.arm(side) is none) != (after.arm(side) is none)) { return :arms }
   if Side.all.any(side => before.arm(side) != after.arm(side)) { :weight } else { :style }
+}
+
+// The rest says what a break is, for the claims. It mustn't use Side, Join or anything else by
+// which the code finds a neighbor or an arm, or a slip there would change the claims too.
+
+spec fn Comparison.borders_gap(self, row: Int, column: Int) -> Bool {
+  @has_gap_to_right(row, column)
+    or @has_gap_to_right(row, column - 1)
+    or @has_gap_below(row, column)
+    or @has_gap_below(row - 1, column)
+}
+
+spec fn Comparison.has_gap_to_right(self, row: Int, column: Int) -> Bool {
+  came_apart(
+    (@lines_before(row, column).right, @lines_before(row, column + 1).left),
+    (@lines_after(row, column).right, @lines_after(row, column + 1).left),
+  )
+}
+
+spec fn Comparison.has_gap_below(self, row: Int, column: Int) -> Bool {
+  came_apart(
+    (@lines_before(row, column).down, @lines_before(row + 1, column).up),
+    (@lines_after(row, column).down, @lines_after(row + 1, column).up),
+  )
+}
+
+// Each pair is the arms that two cells turn to each other.
+spec fn came_apart(before: (Weight?, Weight?), after: (Weight?, Weight?)) -> Bool {
+  if before is not (some(_), some(_)) or after == before { return false }
+
+  match after {
+    (none, _) | (_, none) => true
+    (some(:universal), _) | (_, some(:universal)) => false
+    (some(first), some(second)) => first != second
+  }
+}
+
+spec fn Comparison.lines_before(self, row: Int, column: Int) -> Shape {
+  char = @art.first_char(row, column) else return Shape {}
+  if @glossary.reading(char) is :lines(lines) { lines } else { Shape {} }
+}
+
+spec fn Comparison.lines_after(self, row: Int, column: Int) -> Shape {
+  char = @fitted.first_char(row, column) else return Shape {}
+  if @glossary.reading(char) is :lines(lines) { return lines }
+
+  match char {
+    '-' => Shape { left: :light, right: :light }
+    '=' => Shape { left: :double, right: :double }
+    '|' => Shape { up: :light, down: :light }
+    '+' => Shape { up: :universal, down: :universal, left: :universal, right: :universal }
+    else => Shape {}
+  }
 }

@@ -75,6 +75,12 @@ pub fn Picture.char_at(self, place: Place) -> Char? {
   cell.first()
 }
 
+// The claims' own way to find that character, so that they don't share a slip in `char_at`.
+pub spec fn Picture.first_char(self, row: Int, column: Int) -> Char? {
+  if not (0 <= row < @rows.size and 0 <= column < @rows[row].cells.size) { return none }
+  if @rows[row].cells[column] is [first, ..] { first } else { none }
+}
+
 fn Ending.chars(self) -> List<Char> {
   match self {
     :lf => ['\n']
