@@ -3,9 +3,16 @@ import ./python { Python }
 import ./shape { Reading, Shape }
 
 data Entry { name: Text, reading: Reading }
+
 pub type Glossary { entries: Map<Char, Entry> }
+  claim every _, entry in @entries { entry.reading == shape.read_name(entry.name) }
 
 pub fn Glossary.look_up(chars: [Char]) -> Glossary {
+  // Every name that Python gives is read.
+  claim any Python.names(_) returned names {
+    every char, name in names { result.reading(char) == shape.read_name(name) }
+  }
+
   var entries = Map<Char, Entry>()
   for char, name in Python.names(Text.from_chars(Set.of(chars).keys())) {
     entries[char] = Entry { name, reading: shape.read_name(name) }

@@ -47,7 +47,20 @@ pub fn Comparison.marks(self) -> List<List<Mark>> {
     }
   }
 
+  claim every row in 0..result.size {
+    every column in 0..result[row].size { @is_truthful(result[row][column], row, column) }
+  }
+
   List.filled_by(@art.rows.size, row => @row_marks(row))
+}
+
+// A name that isn't understood is always flagged, and nothing else is. A character is shown as
+// unchanged exactly when it is, and has neither that flag nor a break.
+spec fn Comparison.is_truthful(self, mark: Mark, row: Int, column: Int) -> Bool {
+  char = @art.first_char(row, column) else return mark is :blank
+  is_unchanged = @fitted.rows.get(row)?.cells.get(column) == @art.rows[row].cells[column]
+  (mark is :unreadable) == (@glossary.reading(char) is :unreadable)
+    and (mark is :kept | :blank) == (is_unchanged and mark is not :unreadable | :broken)
 }
 
 fn Comparison.row_marks(self, row: Int) -> List<Mark> {
@@ -89,6 +102,7 @@ spec fn Comparison.arm_before(self, place: Place, side: Side) -> Weight? {
 fn Comparison.mark(self, place: Place) -> Mark {
   claim (result is :broken) == @has_break(place)
   claim (result is :broken) == @borders_gap(place.row, place.column)
+  claim @is_truthful(result, place.row, place.column)
 
   if @has_break(place) { return :broken }
 

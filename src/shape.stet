@@ -76,6 +76,9 @@ fn sides_named(word: Str) -> List<Side>? {
 }
 
 pub fn read_name(name: Str) -> Reading {
+  // A box-drawing name is either understood or flagged, and never passed over as text.
+  claim (result is not :not_box_drawing) == name.starts_with("BOX DRAWINGS ")
+
   description = name.strip_prefix("BOX DRAWINGS ") else return :not_box_drawing
   if read_description(description) is some(shape) { :lines(shape) } else { :unreadable }
 }

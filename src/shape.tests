@@ -26,3 +26,11 @@ test "a name that's only partly understood isn't guessed at" {
   )
   expect read_name("BOX DRAWINGS {description}") == :unreadable
 }
+
+test "one unknown word, wherever it comes, makes a name unreadable" {
+  description =
+    each("LIGHT ARC UP AND LEFT", "UP HEAVY AND RIGHT DOWN LIGHT", "HEAVY DOUBLE DASH VERTICAL")
+  var words = description.words().list()
+  words.insert(each(0..=words.size), each("DIAGONAL", "UPPER", "DOUBLED", "DASH", "WITH"))
+  expect read_name("BOX DRAWINGS {words.join(" ")}") == :unreadable
+}
