@@ -29,6 +29,13 @@ test "a name that isn't understood is flagged even if the character is kept" {
   expect marked("─🮯─", only("─🮯")) == ".?."
 }
 
+test "a prefix doesn't hide the box-drawing character that follows it" {
+  expect marked("\u{600}╳", only("X?")) == "?"
+  expect marked("\u{d4e}\u{d4e}╳", only("X?")) == "xx?"
+  expect marked("\u{d4e}━━", only("?")) == "x!!"
+  expect fitted("━\u{600}━━", only("─?")) == "───"
+}
+
 test "a tab that the set lacks becomes spaces" {
   expect fitted("\ta", only("a?")) == "        a"
   expect marked("\ta", only("a?")) == "~       ."

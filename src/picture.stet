@@ -42,7 +42,7 @@ fn split_ending(line: Str) -> (Str, Ending) {
 fn parse_row(line: Str, row: Int) -> Row {
   (body, ending) = split_ending(line)
   var lead = List<Char>(), cells = List<Cell>()
-  for grapheme in unicode.graphemes(body) {
+  for grapheme in split_graphemes(body) {
     chars = grapheme.char_list()
     if chars.first_where(is_control) is some(char) {
       fail ControlCharacter { place: Place { row, column: cells.size }, char }
@@ -62,6 +62,25 @@ fn parse_row(line: Str, row: Int) -> Row {
 
   Row { lead, cells, ending }
 }
+
+// Unicode joins a prefix, such as the Arabic number sign, to whatever follows it. Here it's kept
+// apart, since only a cell's first character is looked at for lines.
+fn split_graphemes(body: Str) -> List<Str> {
+  var parts = List<Str>()
+  for grapheme in unicode.graphemes(body) {
+    var rest = grapheme
+    while rest.decode_char(0) is some((char, size)) and size < rest.size and is_prefix(char) {
+      parts.push(rest[..size])
+      rest = rest[size..]
+    }
+
+    parts.push(rest)
+  }
+
+  parts
+}
+
+fn is_prefix(char: Char) -> Bool { unicode.grapheme_count("{char} ") == 1 }
 
 // A tab doesn't count, since it's known which column comes after one.
 pub fn is_control(char: Char) -> Bool { char != '\t' and unicode.category(char) is :control }

@@ -1,3 +1,5 @@
+import ./samples { Oddity, write }
+
 fn widths(text: Str) -> List<Int> { Picture.parse(text).rows.map(row => row.cells.size) }
 
 test "rows keep their own lengths" {
@@ -28,5 +30,12 @@ test "a picture is written as it was read" (text: Text) {
     expect Picture.parse(text) fails ControlCharacter { .. }
   } else {
     expect Picture.parse(text).text() == text
+  }
+}
+
+test "a box-drawing character always begins its cell" (art: List<Oddity>) {
+  for row in Picture.parse(write(art)).rows {
+    hidden = row.lead + row.cells.flat_map(cell => copy cell.last_items(max(cell.size - 1, 0)))
+    expect not hidden.any(char => char is '─'..='╿')
   }
 }

@@ -34,6 +34,8 @@ pub table Oddity  | written: Str {
   wide            | "猫"
   emoji           | "👩‍💻"
   thai_vowel      | "\u{e33}"
+  hidden_prefix   | "\u{600}"
+  prefix          | "\u{d4e}"
   block           | "▛"
   light           | "─"
   heavy           | "╋"
