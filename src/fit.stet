@@ -1,4 +1,5 @@
 // Redraws a picture in the target's characters.
+import unicode
 import ./drawing
 import ./glossary { Glossary }
 import ./lookalike
@@ -51,8 +52,12 @@ fn fit_row(
     if choices.get(Place { row, column }) is some(choice) {
       cells.push([pieces[choice].char])
       is_replacing = true
+    } else if is_replacing {
+      char = substitute(cell, target)
+      is_safe = stands_apart(cells, char, original.cells[column + 1..])
+      cells.push([if is_safe { char } else { target.placeholder() }])
     } else {
-      cells.push(if is_replacing { [substitute(cell, target)] } else { cell })
+      cells.push(cell)
     }
   }
 
@@ -63,4 +68,14 @@ fn substitute(cell: Cell, target: Target) -> Char {
   claim target.has(result)
 
   if cell.is_empty() { ' ' } else { lookalike.find(cell, target) else target.placeholder() }
+}
+
+// A character can run into a neighbor to make one emoji, as ☝ does into a skin tone, and the row
+// would then lose a column.
+fn stands_apart(before: [Cell], char: Char, after: [Cell]) -> Bool {
+  left = Text.from_chars(before.last_where(cell => not cell.is_empty()) else [])
+  right = Text.from_chars(after.first() else [])
+  (joined, spaced) = ("{left}{char}{right}", "{left} {right}")
+  unicode.display_width(joined) == unicode.display_width(spaced)
+    and unicode.grapheme_count(joined) == unicode.grapheme_count(spaced)
 }

@@ -1,3 +1,4 @@
+import random
 import unicode
 import ./samples { Oddity, fitted, only, page, write }
 
@@ -33,6 +34,40 @@ test "the output has the same rows and columns, in the target's characters" (
   output = fitted(write(art), screen)
   expect line_widths(output) == line_widths(write(art))
   expect output.char_list().all(char => char is '\r' | '\n' or screen.has(char))
+}
+
+test "a substitute doesn't run into its neighbor to make one emoji" {
+  expect fitted("☝\u{200b}🏽|", only("☝🏽|?")) == "?🏽|"
+  expect fitted("👩\u{200d}↮|", only("👩\u{200d}↔|?")) == "👩\u{200d}?|"
+  expect fitted("♥\u{fe0f}|", only("♥|?")) == "♥ |"
+}
+
+// Characters that Unicode may join to a neighbor, or that keep two of those apart.
+const clinging = "☝🏽↮↔🇦\t\u{200b}\u{200d}\u{fe0f}\u{d4e}".char_list()
+
+// Returns the rows whose width changes when they're fitted.
+fn shifted(rows: [Text], screen: Target, known: Glossary) -> List<Text> {
+  rows.filter(art => line_widths(fit(Picture.parse(art), screen, known).text()) != line_widths(art))
+}
+
+test "no row of four clinging characters changes width when the set lacks one of them" {
+  lacking = each(clinging)
+  screen = only(Text.from_chars(clinging.filter(char => char != lacking)))
+  known = Glossary.look_up(clinging)
+  pairs = clinging.flat_map(first => clinging.map(second => "{first}{second}"))
+  rows = pairs.flat_map(left => pairs.map(right => left + right))
+  expect shifted(rows, screen, known) == []
+}
+
+test "a longer row of clinging characters keeps its width, whatever the set lacks" (seed: u64) {
+  var rng = random.new(seed)
+  chars =
+    clinging + "a1#─━ष\u{94d}\u{301}\u{600}\u{e33}\u{1100}\u{1160}\u{20e3}\u{fe0e}".char_list()
+  known = Glossary.look_up(chars)
+  screen = only(Text.from_chars(chars.filter(_ => rng.below(4) > 0)))
+  rows =
+    List.filled_by(50, _ => Text.from_chars(List.filled_by(8, _ => chars[rng.below(chars.size)])))
+  expect shifted(rows, screen, known) == []
 }
 
 test "art that fits comes back byte for byte" (art: List<Oddity>, others: List<Oddity>) {

@@ -114,7 +114,11 @@ fn Comparison.mark(self, place: Place) -> Mark {
     :unreadable => :unreadable
     _ if before == after => if original is ' ' | '\t' { :blank } else { :kept }
     :lines(lines) => line_mark(lines, after, @glossary)
-    :not_box_drawing => if lookalike.find(before, @target) is none { :missing } else { :lookalike }
+    :not_box_drawing => if lookalike.find(before, @target) == after[0] {
+      :lookalike
+    } else {
+      :missing
+    }
   }
 }
 

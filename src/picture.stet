@@ -68,16 +68,22 @@ fn parse_row(line: Str, row: Int) -> Row {
 fn split_graphemes(body: Str) -> List<Str> {
   var parts = List<Str>()
   for grapheme in unicode.graphemes(body) {
-    var rest = grapheme
-    while rest.decode_char(0) is some((char, size)) and size < rest.size and is_prefix(char) {
-      parts.push(rest[..size])
-      rest = rest[size..]
-    }
-
-    parts.push(rest)
+    size = prefix_size(grapheme)
+    if size > 0 { parts.push(grapheme[..size]) }
+    parts.push(grapheme[size..])
   }
 
   parts
+}
+
+// Returns 0 if there's no prefix that can be parted from the rest without changing the width.
+fn prefix_size(grapheme: Str) -> Int {
+  if grapheme.char_count() == 1 { return 0 }
+
+  (size, _) =
+    unicode.char_indices(grapheme).first_where(((_, char)) => not is_prefix(char)) else return 0
+  parted_width = unicode.display_width(grapheme[..size]) + unicode.display_width(grapheme[size..])
+  if parted_width == unicode.display_width(grapheme) { size } else { 0 }
 }
 
 fn is_prefix(char: Char) -> Bool { unicode.grapheme_count("{char} ") == 1 }

@@ -36,3 +36,7 @@ test "the map is followed by its key and the details" {
 
     """
 }
+
+test "a lookalike that couldn't be used isn't shown as one" {
+  expect map_of("☝\u{200b}🏽", "☝🏽?").lines()[0] == "x. "
+}
