@@ -17,10 +17,26 @@ spec fn same_layout(first: Row, second: Row) -> Bool {
   first.cells.size == second.cells.size and first.ending == second.ending
 }
 
+// A cell is either kept, along with the columns that it covers, or becomes a character that's one
+// column wide, with a space in each of those columns.
+spec fn same_widths(original: [Cell], fitted: [Cell]) -> Bool {
+  fitted.size <= original.size and every column in 0..fitted.size {
+    if not original[column].is_empty() {
+      fitted[column] == original[column]
+        or (fitted[column] is [char] and unicode.char_width(char) == 1)
+    } else if column == 0 or fitted[column - 1] == original[column - 1] {
+      fitted[column].is_empty()
+    } else {
+      fitted[column] == [' ']
+    }
+  }
+}
+
 pub fn fit(art: Picture, target: Target, glossary: Glossary) -> Picture {
   // The picture keeps its rows and columns.
   claim result.rows.size == art.rows.size
   claim every at in 0..art.rows.size { same_layout(result.rows[at], art.rows[at]) }
+  claim every at in 0..art.rows.size { same_widths(art.rows[at].cells, result.rows[at].cells) }
 
   // It uses only the target's characters.
   claim fits(result, target)
@@ -44,30 +60,42 @@ fn fit_row(
   pieces: [Piece],
   choices: Map<Place, Int>,
 ) -> Row {
-  var cells = List<Cell>(), is_replacing = false
-  for column, cell in original.cells {
-    // Substitutes are one column wide, so spaces fill what a replaced character covered.
-    if not cell.is_empty() { is_replacing = not target.has_all(cell) }
+  proved require every piece in pieces {
+    target.has(piece.char) and unicode.char_width(piece.char) == 1
+  }
 
-    if choices.get(Place { row, column }) is some(choice) {
-      cells.push([pieces[choice].char])
-      is_replacing = true
-    } else if is_replacing {
-      char = substitute(cell, target)
-      is_safe = stands_apart(cells, char, original.cells[column + 1..])
-      cells.push([if is_safe { char } else { target.placeholder() }])
-    } else {
+  claim same_layout(result, original) and row_fits(result, target)
+  claim same_widths(original.cells, result.cells)
+
+  var cells = List<Cell>()
+  for column, cell in original.cells {
+    invariant cells.size == column
+    invariant every done in cells { target.has_all(done) }
+    invariant same_widths(original.cells, cells)
+
+    piece = choices.get(Place { row, column }).map(choice => pieces[choice].char)
+    if cell.is_empty() {
+      // Substitutes are one column wide, so spaces fill what a replaced character covered.
+      is_covered = column == 0 or cells[column - 1] == original.cells[column - 1]
+      cells.push(if is_covered { [] } else { [' '] })
+    } else if target.has_all(cell) and (piece is none or piece == cell[0]) {
       cells.push(cell)
+    } else {
+      cells.push([piece else substitute(cells, cell, original.cells[column + 1..], target)])
     }
   }
 
   Row { lead: original.lead.filter(char => target.has(char)), cells, ending: original.ending }
 }
 
-fn substitute(cell: Cell, target: Target) -> Char {
-  claim target.has(result)
+fn substitute(before: [Cell], cell: Cell, after: [Cell], target: Target) -> Char {
+  claim target.has(result) and unicode.char_width(result) == 1
 
-  if cell.is_empty() { ' ' } else { lookalike.find(cell, target) else target.placeholder() }
+  if lookalike.find(cell, target) is some(char) and stands_apart(before, char, after) {
+    return char
+  }
+
+  target.placeholder()
 }
 
 // A character can run into a neighbor to make one emoji, as ☝ does into a skin tone, and the row

@@ -13,6 +13,11 @@ test "what follows a wide character or a tab stays in its column" {
   expect fitted("猫a\t│", only("猫|")) == "猫      |"
 }
 
+test "a line that needn't change keeps its accent when something else doesn't fit" {
+  expect fitted("─\u{301}─ ★", only("─\u{301}*")) == "─\u{301}─ *"
+  expect fitted("─\u{301}━ ─\u{e33}|", only("─\u{301}\u{e33}|")) == "─\u{301}─ ─\u{e33}|"
+}
+
 // Measures text as a terminal would, with no help from Picture.
 fn line_widths(text: Str) -> List<Int> {
   text.split('\n').map(line => {

@@ -68,7 +68,7 @@ fn index_families() -> Map<Char, Text> {
 
 // Returns a character of the target, one column wide, that resembles the cell.
 pub fn find(cell: [Char], target: Target) -> Char? {
-  claim if result is some(char) { target.has(char) }
+  claim if result is some(char) { target.has(char) and unicode.char_width(char) == 1 }
 
   candidates(cell).first_where(char => target.has(char) and unicode.char_width(char) == 1)
 }

@@ -1,4 +1,5 @@
 // The target's characters for drawing lines, and how far each is from an original.
+import unicode
 import ./glossary { Glossary }
 import ./shape { Shape, Side, Weight }
 import ./target { Target }
@@ -7,13 +8,17 @@ pub data Piece { char: Char, shape: Shape }
 
 // The placeholder is a piece with no arms, so even a target with no lines has one to choose.
 pub fn pieces_of(target: Target, glossary: Glossary) -> List<Piece> {
-  claim every piece in result { target.has(piece.char) }
+  claim every piece in result {
+    target.has(piece.char) and unicode.char_width(piece.char) == 1
+  }
 
   var pieces: List<Piece> = [Piece { char: target.placeholder(), shape: Shape {} }]
 
   // They're sorted so that ties don't depend on the order in which the set was listed.
   for char in target.chars.keys().sorted() {
-    if glossary.fitted_shape(char) is some(lines) { pieces.push(Piece { char, shape: lines }) }
+    if glossary.fitted_shape(char) is some(lines) and unicode.char_width(char) == 1 {
+      pieces.push(Piece { char, shape: lines })
+    }
   }
 
   pieces
