@@ -29,7 +29,8 @@
 - Two box-drawing characters joined if they had arms that faced each other, of any weights.
 - `-`, `=`, `|` and `+` are text in the original, and lines only as substitutes. `+` joins any weight.
 - Heavy lines become double where they can, so that they still stand out.
-- A character that's in the set may still change, to stay joined to one that isn't.
+- A character that's in the set may still change, to stay joined to one that isn't. Anything else
+  that's in the set, whether text or a whole figure, is left alone.
 - A name that isn't understood is flagged even when its character is kept.
 - A character that's newer than Python's unicodedata has no name, so it's treated as text.
 - If `--out` and `--map` name one file, it gets the art, and the run fails with no map.

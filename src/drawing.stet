@@ -4,17 +4,44 @@ import ./glossary { Glossary }
 import ./palette { Cost, Piece }
 import ./picture { Picture, Place }
 import ./shape { Shape, Weight }
+import ./target { Target }
 
-// Returns a position in `pieces` for each box-drawing character whose name is understood.
-pub fn choose_pieces(art: Picture, glossary: Glossary, pieces: [Piece]) -> Map<Place, Int> {
+// Returns a position in `pieces` for each character of each figure that doesn't fit as it is.
+pub fn choose_pieces(
+  art: Picture,
+  target: Target,
+  glossary: Glossary,
+  pieces: [Piece],
+) -> Map<Place, Int> {
+  claim every island: Set<Place> {
+    if is_fitting_island(island, art, target, glossary) {
+      every place in island { not result.has(place) }
+    }
+  }
+
   var choices = Map<Place, Int>()
   for nodes in figure.find_all(art, glossary) {
+    if nodes.all(node => target.has_all(art.cell(node.place))) { continue }
+
     var drawing = first_draft(nodes, pieces)
     drawing.improve()
     for at, node in nodes { choices[node.place] = drawing.chosen[at] }
   }
 
   choices
+}
+
+// Says that these cells are all in the target's characters, and that no line joins them to others.
+pub spec fn is_fitting_island(
+  island: Set<Place>,
+  art: Picture,
+  target: Target,
+  glossary: Glossary,
+) -> Bool {
+  figure.is_island(island, art, glossary) and every place in island {
+    art.first_char(place.row, place.column) is not none
+      and target.has_all(art.rows[place.row].cells[place.column])
+  }
 }
 
 // A figure, with the position of the piece that's chosen for each node.

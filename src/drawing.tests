@@ -1,6 +1,5 @@
 import ./samples { BoxCode, boxes, fitted, glossary_for, only, page, tangle }
 import ./shape { Side }
-import ./target { Target }
 
 test "a frame changes weight when its junction is missing" {
   art = """

@@ -22,6 +22,12 @@ fn shape_at(art: Picture, place: Place, glossary: Glossary) -> Shape? {
 }
 
 pub fn join_at(art: Picture, place: Place, side: Side, glossary: Glossary) -> Join? {
+  claim if result is not none {
+    every island: Set<Place> {
+      if is_island(island, art, glossary) { island.has(neighbor(place, side)) == island.has(place) }
+    }
+  }
+
   near = try shape_at(art, place, glossary)?.arm(side)
   far = try shape_at(art, neighbor(place, side), glossary)?.arm(side.opposite())
   Join { near, far }
@@ -35,6 +41,13 @@ pub data Node { place: Place, shape: Shape, links: List<Link> }
 pub type Figure = List<Node>
 
 pub fn find_all(art: Picture, glossary: Glossary) -> List<Figure> {
+  // No figure lies partly on an island.
+  claim every island: Set<Place> {
+    if is_island(island, art, glossary) {
+      every nodes in result { is_all_or_none(nodes, island) }
+    }
+  }
+
   var figures = List<Figure>(), positions = Map<Place, Int>()
   for row, line in art.rows {
     for column in 0..line.cells.size {
@@ -55,13 +68,26 @@ fn follow(
   glossary: Glossary,
   edit positions: Map<Place, Int>,
 ) -> Figure {
+  claim every island: Set<Place> {
+    if is_island(island, art, glossary) {
+      every node in result { island.has(node.place) == island.has(start) }
+    }
+  }
+
   var nodes = List<Node>()
   var reached: List<Place> = [start]
   positions[start] = 0
   while nodes.size < reached.size {
+    invariant every at, node in nodes { at < reached.size and node.place == reached[at] }
+    invariant stays_with(start, reached, art, glossary)
+
     place = reached[nodes.size]
     var links = List<Link>()
     for side in Side.all {
+      invariant every at, node in nodes { at < reached.size and node.place == reached[at] }
+      invariant nodes.size < reached.size and reached[nodes.size] == place
+      invariant stays_with(start, reached, art, glossary)
+
       join = join_at(art, place, side, glossary) else continue
       next = neighbor(place, side)
       to = positions.get_or_insert(next, reached.size)
@@ -74,4 +100,43 @@ fn follow(
   }
 
   nodes
+}
+
+// The rest is for the claims, and mustn't use the code's own ways to find a neighbor or an arm.
+
+// Says that no line joins a cell that's in the set to one that isn't.
+pub spec fn is_island(island: Set<Place>, art: Picture, glossary: Glossary) -> Bool {
+  every one: Place {
+    every other: Place {
+      if leads_to(one, other, art, glossary) { island.has(one) == island.has(other) }
+    }
+  }
+}
+
+// Says that a line runs right or down from one cell to the next.
+spec fn leads_to(one: Place, other: Place, art: Picture, glossary: Glossary) -> Bool {
+  near = lines_at(art, one.row, one.column, glossary)
+  far = lines_at(art, other.row, other.column, glossary)
+  match (other.row - one.row, other.column - one.column) {
+    (0, 1) => near.right is not none and far.left is not none
+    (1, 0) => near.down is not none and far.up is not none
+    else => false
+  }
+}
+
+pub spec fn lines_at(art: Picture, row: Int, column: Int, glossary: Glossary) -> Shape {
+  char = art.first_char(row, column) else return Shape {}
+  if glossary.reading(char) is :lines(lines) { lines } else { Shape {} }
+}
+
+spec fn stays_with(start: Place, places: [Place], art: Picture, glossary: Glossary) -> Bool {
+  every island: Set<Place> {
+    if is_island(island, art, glossary) {
+      every place in places { island.has(place) == island.has(start) }
+    }
+  }
+}
+
+pub spec fn is_all_or_none(nodes: [Node], places: Set<Place>) -> Bool {
+  every node in nodes { places.has(node.place) == places.has(nodes[0].place) }
 }

@@ -44,10 +44,19 @@ pub fn fit(art: Picture, target: Target, glossary: Glossary) -> Picture {
   // Art that already fits comes back unchanged.
   claim if fits(art, target) { result == art }
 
+  // So does any part that fits and isn't joined to the rest, such as a letter or a whole frame.
+  claim every island: Set<Place> {
+    if drawing.is_fitting_island(island, art, target, glossary) {
+      every place in island {
+        result.rows[place.row].cells[place.column] == art.rows[place.row].cells[place.column]
+      }
+    }
+  }
+
   if fits(art, target) { return art }
 
   pieces = palette.pieces_of(target, glossary)
-  choices = drawing.choose_pieces(art, glossary, pieces)
+  choices = drawing.choose_pieces(art, target, glossary, pieces)
   var rows = List<Row>()
   for at, row in art.rows { rows.push(fit_row(row, at, target, pieces, choices)) }
   Picture { rows }
@@ -66,6 +75,11 @@ fn fit_row(
 
   claim same_layout(result, original) and row_fits(result, target)
   claim same_widths(original.cells, result.cells)
+  claim every column, cell in original.cells {
+    if not cell.is_empty() and target.has_all(cell) and not choices.has(Place { row, column }) {
+      result.cells[column] == cell
+    }
+  }
 
   var cells = List<Cell>()
   for column, cell in original.cells {

@@ -1,6 +1,6 @@
 import random
 import unicode
-import ./samples { Oddity, fitted, only, page, write }
+import ./samples { BoxCode, Oddity, fitted, only, page, tangle, write }
 
 test "a frame and its text are redrawn" {
   art = "╭┄┄┄┄┄╮\n│café★│\n╰┄┄┄┄┄╯\n"
@@ -77,4 +77,9 @@ test "a longer row of clinging characters keeps its width, whatever the set lack
 
 test "art that fits comes back byte for byte" (art: List<Oddity>, others: List<Oddity>) {
   expect fitted(write(art), only(write(art + others))) == write(art)
+}
+
+test "figures that fit are left alone, above one that doesn't" (rows: List<List<BoxCode>>) {
+  art = tangle(rows).replace("╭", "┌")
+  expect fitted("{art}\n\n╭─", only("{art}┌─")) == "{art}\n\n┌─"
 }

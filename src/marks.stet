@@ -164,8 +164,7 @@ spec fn came_apart(before: (Weight?, Weight?), after: (Weight?, Weight?)) -> Boo
 }
 
 spec fn Comparison.lines_before(self, row: Int, column: Int) -> Shape {
-  char = @art.first_char(row, column) else return Shape {}
-  if @glossary.reading(char) is :lines(lines) { lines } else { Shape {} }
+  figure.lines_at(@art, row, column, @glossary)
 }
 
 spec fn Comparison.lines_after(self, row: Int, column: Int) -> Shape {
