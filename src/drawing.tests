@@ -89,3 +89,10 @@ test "ASCII stays out of the frames if the code page has lines" (
       .all(char => shape.stand_in(char) is none)
   }
 }
+
+test "no line breaks in a set with a cross of one weight" (
+  rows: List<List<BoxCode>>,
+  set: List<BoxCode>,
+) {
+  expect is_all_joined(tangle(rows), only(boxes(set) + each("┼", "╋", "╬", "+")))
+}

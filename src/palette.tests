@@ -22,3 +22,15 @@ test "ASCII is used only where it has a better outline" {
 }
 
 test "a line that can't be drawn becomes the placeholder" { expect nearest_to("│", "─?") == "?" }
+
+fn cost_of(original: Char, substitute: Char) -> Cost? {
+  known = Glossary.look_up([original, substitute])
+  distance(try known.drawn_shape(original), try known.fitted_shape(substitute))
+}
+
+test "each substitute in a row is worse than the one before" {
+  (original, ranking) =
+    each(('━', "━═─=╸┃"), ('━', "━┅─"), ('─', "─┄═-╴│"), ('═', "═━─="), ('╭', "╭┌╒╔├┼+"))
+  costs = ranking.char_list().map(char => cost_of(original, char) else panic("these are all lines"))
+  for at in 1..costs.size { expect costs[at - 1] < costs[at] }
+}
