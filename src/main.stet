@@ -72,6 +72,12 @@ fn encode(fitted: Picture, page: CodePage?) -> List<u8> {
 }
 
 fn refuse_same_file(first: Path?, second: Path?, message: Str) {
+  claim if succeeds and first is some(one) and second is some(other) {
+    io.is_same_file(one, other) returned false or any io.stat(path) returned found {
+      identical(path, one) and found?.kind is not some(:file)
+    }
+  }
+
   (some(one), some(other)) = (first, second) else return
 
   // A device such as /dev/null has nothing to overwrite.
@@ -87,6 +93,12 @@ fn write(path: Path?, bytes: [u8]) {
 }
 
 fn run(options: Options) {
+  // Nothing is written to a file until it has been compared with both inputs.
+  claim before io.save_or_print(output, _) {
+    refuse_same_file(options.art?.path(), output, _) returned _
+      and refuse_same_file(options.chars?.path(), output, _) returned _
+  }
+
   (out, map) = (options.out?.path(), options.map?.path())
   for input in [options.art?.path(), options.chars?.path()] {
     for output in [out, map] {
@@ -107,6 +119,10 @@ fn run(options: Options) {
 }
 
 fn main() -> u8 {
+  // There's no way to change a file but the one that `run` checks.
+  claim never uses files except [files.read, io.save_or_print]
+  claim never uses io.save_or_print except [run]
+
   options = cli.read<Options>("boxfit") catch e { return cli.report(e) }
   run(options) catch failure {
     return match failure {

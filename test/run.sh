@@ -7,13 +7,24 @@ printf '\311\315\273\r\n\310\315\274\r\n' > expected
 cmp nfo expected
 test "$(head -n 1 map)" = www
 
-# A link to the art is still the art.
+# A link to an input is still that input.
 cp art original
-ln -s art link
-status=0
-"$PROGRAM" art --out link 2> error || status=$?
-test "$status" = 2
-grep -q 'would overwrite an input' error
+printf ' +-|' > set
+for input in art set; do
+  ln -s $input soft-$input
+  ln $input hard-$input
+done
+
+for link in soft-art hard-art soft-set hard-set; do
+  for option in --out --map; do
+    status=0
+    "$PROGRAM" art --chars set $option $link 2> error || status=$?
+    test "$status" = 2
+    grep -q 'would overwrite an input' error
+  done
+done
+
 cmp art original
+test "$(cat set)" = ' +-|'
 
 "$PROGRAM" art --out /dev/null --map /dev/null
