@@ -28,62 +28,85 @@ pub Place is Shown {
 pub data ControlCharacter { place: Place, char: Char }
 
 pub fn Picture.parse(text: Str) -> Picture {
-  var rows = List<Row>()
-  for line in text.split_inclusive('\n') { rows.push(parse_row(line, rows.size)) }
+  // Nothing is lost, added or moved, and line endings are only at the ends of rows.
+  claim if succeeds { codes(result.written()) == utf8_chars(text) }
+  claim if succeeds {
+    every row in result.rows { is_one_line(row.body()) }
+  }
+
+  var rows = List<Row>(), rest = text
+  while not rest.is_empty() {
+    invariant codes(rows.flat_map(row => row.written())) + utf8_chars(rest) == utf8_chars(text)
+    invariant every row in rows { is_one_line(row.body()) }
+
+    size = if rest.find('\n') is some(at) { at + 1 } else { rest.size }
+    line = rest[..size]
+    proof utf8_chars_cut(rest, size)
+    rows.push(parse_row(line, rows.size))
+    rest = rest[size..]
+  }
+
   Picture { rows }
 }
 
 fn split_ending(line: Str) -> (Str, Ending) {
+  claim utf8_chars(line) == utf8_chars(result.0) + codes(result.1.written())
+
   if line.strip_suffix("\r\n") is some(body) { return (body, :crlf) }
   if line.strip_suffix("\n") is some(body) { return (body, :lf) }
   (line, :end_of_text)
 }
 
-fn parse_row(line: Str, row: Int) -> Row {
-  (body, ending) = split_ending(line)
-  var lead = List<Char>(), cells = List<Cell>()
-  for grapheme in split_graphemes(body) {
-    chars = grapheme.char_list()
-    if chars.first_where(is_control) is some(char) {
-      fail ControlCharacter { place: Place { row, column: cells.size }, char }
-    }
-
-    to_tab_stop = tab_width - cells.size % tab_width
-    width = if grapheme == "\t" { to_tab_stop } else { unicode.display_width(grapheme) }
-    if width > 0 {
-      cells.push(chars)
-      cells.grow_by(width - 1, [])
-    } else if cells.find_last_where(cell => not cell.is_empty()) is some(previous) {
-      cells[previous].extend(chars)
-    } else {
-      lead.extend(chars)
-    }
+fn parse_row(line: Str, number: Int) -> Row {
+  claim if succeeds {
+    codes(result.written()) == utf8_chars(line) and is_one_line(result.body())
   }
 
-  Row { lead, cells, ending }
+  (body, ending) = split_ending(line)
+  var row = Row { lead: [], cells: [], ending }, rest = body
+  while not rest.is_empty() {
+    invariant codes(row.body()) + utf8_chars(rest) == utf8_chars(body)
+    invariant row.ending == ending and is_one_line(row.body())
+
+    size = first_grapheme_size(rest)
+    grapheme = rest[..size]
+    proof utf8_chars_cut(rest, size)
+    chars = grapheme.char_list()
+    if chars.first_where(is_control) is some(char) {
+      fail ControlCharacter { place: Place { row: number, column: row.cells.size }, char }
+    }
+
+    to_tab_stop = tab_width - row.cells.size % tab_width
+    row.add(chars, if grapheme == "\t" { to_tab_stop } else { unicode.display_width(grapheme) })
+    rest = rest[size..]
+  }
+
+  row
+}
+
+fn Row.add(edit self, take chars: List<Char>, width: Int) {
+  claim @body() == (old self).body() + old chars and @ending == old @ending
+
+  if width > 0 {
+    @cells.push(chars)
+    @cells.grow_by(width - 1, [])
+  } else if @cells.find_last_where(cell => not cell.is_empty()) is some(previous) {
+    @cells[previous].extend(chars)
+  } else {
+    @lead.extend(chars)
+  }
 }
 
 // Unicode joins a prefix, such as the Arabic number sign, to whatever follows it. Here it's kept
-// apart, since only a cell's first character is looked at for lines.
-fn split_graphemes(body: Str) -> List<Str> {
-  var parts = List<Str>()
-  for grapheme in unicode.graphemes(body) {
-    size = prefix_size(grapheme)
-    if size > 0 { parts.push(grapheme[..size]) }
-    parts.push(grapheme[size..])
-  }
+// apart, unless that changes the width, since only a cell's first character is looked at for lines.
+fn first_grapheme_size(text: Str) -> Int {
+  whole = unicode.graphemes(text).first() else panic("the text isn't empty")
+  if whole.char_count() == 1 { return whole.size }
 
-  parts
-}
-
-// Returns 0 if there's no prefix that can be parted from the rest without changing the width.
-fn prefix_size(grapheme: Str) -> Int {
-  if grapheme.char_count() == 1 { return 0 }
-
-  (size, _) =
-    unicode.char_indices(grapheme).first_where(((_, char)) => not is_prefix(char)) else return 0
-  parted_width = unicode.display_width(grapheme[..size]) + unicode.display_width(grapheme[size..])
-  if parted_width == unicode.display_width(grapheme) { size } else { 0 }
+  (size, _) = unicode.char_indices(whole).first_where(((_, char)) => not is_prefix(char))
+    else return whole.size
+  parted_width = unicode.display_width(whole[..size]) + unicode.display_width(whole[size..])
+  if size > 0 and parted_width == unicode.display_width(whole) { size } else { whole.size }
 }
 
 fn is_prefix(char: Char) -> Bool { unicode.grapheme_count("{char} ") == 1 }
@@ -116,6 +139,8 @@ fn Ending.chars(self) -> List<Char> {
 
 // Returns the picture as it's written, with its line endings.
 pub fn Picture.chars(self) -> List<Char> {
+  claim result == @written()
+
   var chars = List<Char>()
   for row in @rows {
     chars.extend(row.lead)
@@ -127,3 +152,24 @@ pub fn Picture.chars(self) -> List<Char> {
 }
 
 pub fn Picture.text(self) -> Text { Text.from_chars(@chars()) }
+
+// The rest says what a picture's text is, for the claims.
+
+pub spec fn Picture.written(self) -> [Char] { @rows.flat_map(row => row.written()) }
+pub spec fn Row.written(self) -> [Char] { @body() + @ending.written() }
+pub spec fn Row.body(self) -> [Char] { @lead + joined(@cells) }
+pub spec fn joined(cells: [Cell]) -> [Char] { cells.flat_map(cell => cell) }
+
+pub spec fn Ending.written(self) -> [Char] {
+  match self {
+    :lf => ['\n']
+    :crlf => ['\r', '\n']
+    :end_of_text => []
+  }
+}
+
+pub spec fn is_one_line(chars: [Char]) -> Bool {
+  every char in chars { char is not '\r' | '\n' }
+}
+
+pub spec fn codes(chars: [Char]) -> [Int] { chars.map(char => Int(u32(char))) }
