@@ -4,8 +4,25 @@ import ./python { Python }
 pub type CodePage { bytes: Map<Char, u8> }
 
 pub fn CodePage.named(name: Str) -> CodePage? {
+  // It has just the characters in Python's table, each with a byte that stands for it there.
+  claim if result is some(page) {
+    any Python.byte_table(_) returned answer {
+      answer is some(chars)
+        and (every char, byte in page.bytes { chars[byte] == char })
+        and every entry in chars {
+          if entry is some(char) { page.bytes.has(char) }
+        }
+    }
+  }
+
   var bytes = Map<Char, u8>()
-  for byte, assigned in try Python.byte_table(name) {
+  assignments = try Python.byte_table(name)
+  for byte, assigned in assignments {
+    invariant every char, code in bytes { assignments[code] == char }
+    invariant every entry in assignments[..byte] {
+      if entry is some(char) { bytes.has(char) }
+    }
+
     // A few code pages have a character twice, and the first is the usual one.
     if assigned is some(char) and not bytes.has(char) { bytes[char] = u8(byte) }
   }
@@ -17,6 +34,11 @@ pub fn CodePage.chars(self) -> List<Char> { @bytes.keys() }
 
 // Returns none if one of the characters isn't in the code page.
 pub fn CodePage.encode(self, chars: [Char]) -> List<u8>? {
+  claim (result is not none) == chars.all(char => @bytes.has(char))
+  claim if result is some(bytes) {
+    bytes.size == chars.size and every at, char in chars { @bytes.get(char) == bytes[at] }
+  }
+
   var encoded = List<u8>()
   for char in chars { encoded.push(try @bytes.get(char)) }
   encoded

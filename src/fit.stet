@@ -1,4 +1,6 @@
 // Redraws a picture in the target's characters.
+part fit_text
+
 import unicode
 import ./drawing
 import ./glossary { Glossary }

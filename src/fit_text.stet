@@ -1,0 +1,67 @@
+// Carries the claims of `fit` from the grid of cells out to the text that's read and written.
+part of fit
+
+// Text whose characters are all in the set, apart from line endings, comes back byte for byte.
+pub proof fn fitting_text_is_unchanged(text: Str, target: Target, glossary: Glossary) {
+  require is_showable(text.char_list(), target)
+  claim if Picture.parse(text) returns art and fit(art, target, glossary).text() returns output {
+    output == text
+  }
+
+  if Picture.parse(text) returns art and fit(art, target, glossary).text() returns output {
+    same_codes(art.written(), text.char_list())
+    showable_art_fits(art, target)
+    unicode.utf8_round_trips_text(text)
+    unicode.utf8_round_trips_text(output)
+  }
+}
+
+// The text that's written has only the target's characters, and line endings.
+pub proof fn fitted_text_is_showable(art: Picture, target: Target, glossary: Glossary) {
+  claim if fit(art, target, glossary) returns fitted and fitted.text().char_list() returns output {
+    is_showable(output, target)
+  }
+
+  if fit(art, target, glossary) returns fitted and fitted.text().char_list() returns output {
+    same_codes(fitted.written(), output)
+    fitting_art_is_showable(fitted, target)
+  }
+}
+
+spec fn is_showable(chars: [Char], target: Target) -> Bool {
+  every char in chars { target.chars.has(char) or char is '\r' | '\n' }
+}
+
+proof fn same_codes(first: [Char], second: [Char]) {
+  require picture.codes(first) == picture.codes(second)
+  claim first == second
+}
+
+proof fn showable_art_fits(art: Picture, target: Target) {
+  require is_showable(art.written(), target)
+  require every row in art.rows { picture.is_one_line(row.body()) }
+  claim fits(art, target)
+
+  showable_rows(art.rows, target)
+  prove every row in art.rows { row_fits(row, target) } by { fitting_cells(row.cells, target) }
+}
+
+proof fn fitting_art_is_showable(art: Picture, target: Target) {
+  require fits(art, target)
+  claim is_showable(art.written(), target)
+
+  showable_rows(art.rows, target)
+  prove every row in art.rows { is_showable(row.written(), target) } by {
+    fitting_cells(row.cells, target)
+  }
+}
+
+proof fn showable_rows(rows: [Row], target: Target) {
+  claim is_showable(rows.flat_map(row => row.written()), target)
+    == every row in rows { is_showable(row.written(), target) }
+}
+
+proof fn fitting_cells(cells: [Cell], target: Target) {
+  claim (every char in picture.joined(cells) { target.has(char) })
+    == every cell in cells { target.has_all(cell) }
+}
