@@ -4,6 +4,7 @@
 import os
 import random
 import subprocess
+from collections import Counter
 from pathlib import Path
 
 # arms.txt has each character's up, down, left and right arms, written by eye so as not to share the
@@ -29,13 +30,29 @@ def meetings(rows):
                 yield {(y, x), other}, arms[y, x][near] + arms[other][far]
 
 
-def broken_places(art, output):
-    broken = set()
+def broken_joins(art, output):
+    broken = []
     for (places, before), (_, after) in zip(meetings(art), meetings(output)):
         still_joins = "." not in after and (after[0] == after[1] or "*" in after or after == before)
         if "." not in before and not still_joins:
-            broken |= places
+            broken.append(sorted(places))
     return broken
+
+
+def section(report, title):
+    return report.partition(f"\n{title}:\n")[2].split("\n\n")[0].splitlines()
+
+
+def check_lists(report, broken, cells):
+    """Checks the lists below the map. Each cell is a pair of its characters, before and after."""
+    assert section(report, "Broken joins") == [
+        " to ".join(f"row {y + 1}, column {x + 1}" for y, x in join) for join in broken
+    ]
+    names = section(report, "Names not understood")
+    flagged = {line[0]: int(line.split()[1].replace(",", "")) for line in names}
+    assert flagged == Counter(before for before, _ in cells if before in DIAGONALS)
+    substitutes = [line[:8] for line in section(report, "Substitutes")]
+    assert sorted(substitutes) == sorted({f"{old}  ->  {new}" for old, new in cells if old != new})
 
 
 def check(rows, options, allowed):
@@ -46,8 +63,10 @@ def check(rows, options, allowed):
     assert set(output) <= set(allowed + "\n")
 
     marked = {(y, x) for y, row in enumerate(marks) for x, mark in enumerate(row) if mark == "!"}
-    assert marked == broken_places(rows, fitted)
-    for before, after, mark in zip("".join(rows), "".join(fitted), "".join(marks)):
+    broken, cells = broken_joins(rows, fitted), list(zip("".join(rows), "".join(fitted)))
+    assert marked == {place for join in broken for place in join}
+    check_lists(report, broken, cells)
+    for (before, after), mark in zip(cells, "".join(marks)):
         assert (mark == "?") == (before in DIAGONALS)
         assert (mark in ". ") == (before == after and mark not in "!?")
         assert before == after or before in ARMS or before not in allowed
