@@ -83,3 +83,7 @@ test "figures that fit are left alone, above one that doesn't" (rows: List<List<
   art = tangle(rows).replace("╭", "┌")
   expect fitted("{art}\n\n╭─", only("{art}┌─")) == "{art}\n\n┌─"
 }
+
+test "only the invisible characters that the set lacks are dropped from the start of a row" {
+  expect fitted("\u{feff}\u{200b}★", only("\u{200b}*")) == "\u{200b}*"
+}

@@ -40,3 +40,8 @@ test "the map is followed by its key and the details" {
 test "a lookalike that couldn't be used isn't shown as one" {
   expect map_of("☝\u{200b}🏽", "☝🏽?").lines()[0] == "x. "
 }
+
+test "a name that isn't understood is listed even when nothing changed" {
+  expect map_of("╳", "╳")
+    .ends_with("not understood:\n╳  1 cell  U+2573 BOX DRAWINGS LIGHT DIAGONAL CROSS\n")
+}
