@@ -78,16 +78,11 @@ fn follow(
   var reached: List<Place> = [start]
   positions[start] = 0
   while nodes.size < reached.size {
-    invariant every at, node in nodes { at < reached.size and node.place == reached[at] }
     invariant stays_with(start, reached, art, glossary)
 
     place = reached[nodes.size]
     var links = List<Link>()
     for side in Side.all {
-      invariant every at, node in nodes { at < reached.size and node.place == reached[at] }
-      invariant nodes.size < reached.size and reached[nodes.size] == place
-      invariant stays_with(start, reached, art, glossary)
-
       join = join_at(art, place, side, glossary) else continue
       next = neighbor(place, side)
       to = positions.get_or_insert(next, reached.size)

@@ -86,8 +86,6 @@ fn fit_row(
   var cells = List<Cell>()
   for column, cell in original.cells {
     invariant cells.size == column
-    invariant every done in cells { target.has_all(done) }
-    invariant same_widths(original.cells, cells)
 
     piece = choices.get(Place { row, column }).map(choice => pieces[choice].char)
     if cell.is_empty() {

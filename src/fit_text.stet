@@ -9,7 +9,6 @@ pub proof fn fitting_text_is_unchanged(text: Str, target: Target, glossary: Glos
   }
 
   if Picture.parse(text) returns art and fit(art, target, glossary).text() returns output {
-    same_codes(art.written(), text.char_list())
     showable_art_fits(art, target)
     unicode.utf8_round_trips_text(text)
     unicode.utf8_round_trips_text(output)
@@ -41,24 +40,15 @@ proof fn showable_art_fits(art: Picture, target: Target) {
   require is_showable(art.written(), target)
   require every row in art.rows { picture.is_one_line(row.body()) }
   claim fits(art, target)
-
-  showable_rows(art.rows, target)
-  prove every row in art.rows { row_fits(row, target) } by { fitting_cells(row.cells, target) }
 }
 
 proof fn fitting_art_is_showable(art: Picture, target: Target) {
   require fits(art, target)
   claim is_showable(art.written(), target)
 
-  showable_rows(art.rows, target)
   prove every row in art.rows { is_showable(row.written(), target) } by {
     fitting_cells(row.cells, target)
   }
-}
-
-proof fn showable_rows(rows: [Row], target: Target) {
-  claim is_showable(rows.flat_map(row => row.written()), target)
-    == every row in rows { is_showable(row.written(), target) }
 }
 
 proof fn fitting_cells(cells: [Cell], target: Target) {

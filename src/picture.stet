@@ -37,7 +37,6 @@ pub fn Picture.parse(text: Str) -> Picture {
   var rows = List<Row>(), rest = text
   while not rest.is_empty() {
     invariant codes(rows.flat_map(row => row.written())) + utf8_chars(rest) == utf8_chars(text)
-    invariant every row in rows { is_one_line(row.body()) }
 
     size = if rest.find('\n') is some(at) { at + 1 } else { rest.size }
     line = rest[..size]
@@ -65,6 +64,7 @@ fn parse_row(line: Str, number: Int) -> Row {
   (body, ending) = split_ending(line)
   var row = Row { lead: [], cells: [], ending }, rest = body
   while not rest.is_empty() {
+    // What's been read, followed by what's left, is the whole line.
     invariant codes(row.body()) + utf8_chars(rest) == utf8_chars(body)
     invariant row.ending == ending and is_one_line(row.body())
 
