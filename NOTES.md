@@ -18,6 +18,7 @@
 
 ## Other rules
 - A column is a terminal's: a wide character takes two, an accent none, and tabs stop every eight.
+- A prefix, such as the Arabic number sign, isn't part of a box-drawing character that follows it.
 - A wide character or a tab that the set lacks becomes one substitute, padded with spaces.
 - Invisible characters that the set lacks are dropped. One at the start of a row, such as a byte-order
   mark, has no column, so it isn't on the map.

@@ -43,17 +43,29 @@ added or lost arms, and then changes of weight and style. That's a local search,
 set it can miss the best drawing. src/marks.stet then compares the result with the original.
 
 ## What's proved
-These are proved of the grid of cells, for every picture and set, whenever the program gives an answer:
-- The fitted grid has the same rows, the same number of cells in each, and the same line endings.
-- Its cells hold only the target's characters.
-- A grid that already fits comes back unchanged.
-- Where two arms met, either both are still there, matching in weight if they did before, or the
-  cell is marked as broken. Finding a cell's neighbors and their arms is only tested.
+These hold for every picture and set, whenever the program gives an answer. That it gives one, and
+refuses only bad input, is tested.
+
+| Proved | Where the proof stops, and tests take over |
+|-|-|
+| Reading the art into a grid of cells, and writing the grid as text, loses, adds and moves no character. | How many columns a wide character, an accent or a tab gets. |
+| The fitted grid has the same rows, cells and line endings. Each substitute is one column wide, with spaces in any other columns that its original covered. | That a substitute doesn't run into its neighbor to make one emoji. Widths are those of Stet's unicode library. |
+| The fitted text has only the set's characters and line endings. Encoding it for `--raw` gives each character a byte that stands for it in Python's table. | Python's tables, and reading a `--chars` file. |
+| Text that already fits comes back byte for byte. When something else doesn't fit, a character that's in the set and isn't a line is still kept, and so is a connected figure that's all in the set. | Which substitute the rest gets. |
+| Where two arms met and no longer do, both cells are marked `!`, and no other cell is. Arms of different weights only meet if they were drawn so, or if one is a `+`. | Reading each character's arms from its name. |
+| Each name from Python that begins with BOX DRAWINGS is either read as lines or flagged. A cell is marked `?` exactly when it begins with a flagged character, and such a character counts as having no arms. | Which names are understood, that Python is asked about every character, and that a box-drawing character always begins its cell. |
+| A character that changed is never marked as unchanged or blank. One that didn't always is, unless it has a `!` or a `?`. | The choice among `x`, `a`, `w`, `s` and `~`. Invisible characters at the start of a row have no cell, and so no mark. |
+| No file is written until the system has said that it isn't a regular file that was named as an input. | That the system sees through links. Nothing guards against files being moved during a run. |
 
 ## What's only tested
-- Reading text into the grid, with its wide characters, accents and tabs, that each substitute is one
-  column wide, and writing out the art and the map.
-- Reading arms from names, flagging the names that aren't understood, and Python's answers.
-- That nothing else is marked as broken, and the map's other marks.
-- The search's choices, including that no line breaks in cp437, cp850, cp864, KOI8-U or ASCII.
-- That a file named as an input is never overwritten.
+Besides the right-hand column above:
+- That the command hands each step's result to the next, and writing the marks out as the map, with
+  its lists. test/tangle.py checks the built program's files, on a large random picture.
+- The arms of all 125 readable characters in the Box Drawing block, against test/arms.txt, which was
+  written by eye.
+- The search's choices, and that it ends. No test breaks a line in cp437, cp850, cp864, KOI8-U or
+  ASCII, or in a set with `┼`, `╋`, `╬` or `+`.
+- How near the search comes to the best drawing, which src/best_drawing.tests finds by brute force for
+  figures of six cells. It finds the best for all 100 that are tried in cp437, cp850 and ASCII. With
+  random sets of seven characters, it misses 35 of 400, and 9 of those have a break that could have
+  been avoided.

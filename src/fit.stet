@@ -64,6 +64,26 @@ pub fn fit(art: Picture, target: Target, glossary: Glossary) -> Picture {
   Picture { rows }
 }
 
+// A character that isn't a line, and is in the set, is always kept.
+pub proof fn fitting_letter_is_kept(
+  art: Picture,
+  place: Place,
+  target: Target,
+  glossary: Glossary,
+) {
+  require art.first_char(place.row, place.column) is some(char)
+    and glossary.reading(char) is not :lines(_)
+  require target.has_all(art.cell(place))
+  claim if Set.of([place]) returns _ and fit(art, target, glossary) returns fitted {
+    fitted.cell(place) == art.cell(place)
+  }
+
+  // It's an island by itself.
+  if Set.of([place]) returns island {
+    prove drawing.is_fitting_island(island, art, target, glossary)
+  }
+}
+
 fn fit_row(
   original: Row,
   row: Int,
