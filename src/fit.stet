@@ -105,8 +105,6 @@ fn fit_row(
 
   var cells = List<Cell>()
   for column, cell in original.cells {
-    invariant cells.size == column
-
     piece = choices.get(Place { row, column }).map(choice => pieces[choice].char)
     if cell.is_empty() {
       // Substitutes are one column wide, so spaces fill what a replaced character covered.

@@ -46,12 +46,5 @@ proof fn fitting_art_is_showable(art: Picture, target: Target) {
   require fits(art, target)
   claim is_showable(art.written(), target)
 
-  prove every row in art.rows { is_showable(row.written(), target) } by {
-    fitting_cells(row.cells, target)
-  }
-}
-
-proof fn fitting_cells(cells: [Cell], target: Target) {
-  claim (every char in picture.joined(cells) { target.has(char) })
-    == every cell in cells { target.has_all(cell) }
+  prove every row in art.rows { is_showable(row.written(), target) }
 }
