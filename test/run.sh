@@ -28,3 +28,13 @@ cmp art original
 test "$(cat set)" = ' +-|'
 
 "$PROGRAM" art --out /dev/null --map /dev/null
+
+# So is a file that a standard stream is redirected to or from.
+status=0
+"$PROGRAM" --map art < art > nfo 2> error || status=$?
+cmp art original
+test "$status" = 2
+
+status=0
+"$PROGRAM" art --map nfo > nfo 2> error || status=$?
+test "$status" = 2
