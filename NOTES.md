@@ -14,7 +14,7 @@
 3. Lines that joined still join, or the map marks the break on both sides.
 4. If my art already fits, I get it back unchanged.
 5. If a box-drawing character's name can't be understood, I'm told, and its arms aren't guessed.
-6. The files that I name as inputs are never overwritten.
+6. My input files are never overwritten, whether I name them or redirect them.
 
 ## Other rules
 - A column is a terminal's: a wide character takes two, an accent none, and tabs stop every eight.
@@ -34,4 +34,5 @@
   that's in the set, whether text or a whole figure, is left alone.
 - A name that isn't understood is flagged even when its character is kept.
 - A character that's newer than Python's unicodedata has no name, so it's treated as text.
-- If `--out` and `--map` name one file, it gets the art, and the run fails with no map.
+- The art and the map may share a file only as standard streams, as with `> file 2>&1`. Otherwise the
+  run is refused. If the file didn't exist, that's only found out once it has been given the art.

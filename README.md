@@ -55,7 +55,7 @@ refuses only bad input, is tested.
 | Where two arms met and no longer do, both cells are marked `!`, and no other cell is. Arms of different weights only meet if they were drawn so, or if one is a `+`. | Reading each character's arms from its name. |
 | Each name from Python that begins with BOX DRAWINGS is either read as lines or flagged. A cell is marked `?` exactly when it begins with a flagged character, and such a character counts as having no arms. | Which names are understood, that Python is asked about every character, and that a box-drawing character always begins its cell. |
 | A character that changed is never marked as unchanged or blank. One that didn't always is, unless it has a `!` or a `?`. | The choice among `x`, `a`, `w`, `s` and `~`. Invisible characters at the start of a row have no cell, and so no mark. |
-| No file is written until the system has said that it isn't a regular file that was named as an input. | That the system sees through links. Nothing guards against files being moved during a run. |
+| No file is written until the system has said that it isn't a regular file that's an input. | That the system sees through links and redirections, and that the map doesn't overwrite the fitted art. Nothing guards against files being moved during a run. |
 
 ## What's only tested
 Besides the right-hand column above:

@@ -71,14 +71,19 @@ fn encode(fitted: Picture, page: CodePage?) -> List<u8> {
   known.encode(fitted.chars()) else fail Failure.bad_input("the code page has no line endings")
 }
 
-fn refuse_same_file(first: Path?, second: Path?, message: Str) {
-  claim if succeeds and first is some(one) and second is some(other) {
+// These lead to the files that the standard streams are redirected to or from.
+fn Options.art_file(self) -> Path { @art?.path() else "/dev/stdin" }
+fn Options.out_file(self) -> Path { @out?.path() else "/dev/stdout" }
+fn Options.map_file(self) -> Path { @map?.path() else "/dev/stderr" }
+
+fn refuse_same_file(first: Path?, other: Path, message: Str) {
+  claim if succeeds and first is some(one) {
     io.is_same_file(one, other) returned false or any io.stat(path) returned found {
       identical(path, one) and found?.kind is not some(:file)
     }
   }
 
-  (some(one), some(other)) = (first, second) else return
+  one = first else return
 
   // A device such as /dev/null has nothing to overwrite.
   is_same = (io.is_same_file(one, other) and io.stat(one)?.kind is some(:file)) catch e {
@@ -88,34 +93,51 @@ fn refuse_same_file(first: Path?, second: Path?, message: Str) {
   if is_same { fail Failure.bad_input(message) }
 }
 
-fn write(path: Path?, bytes: [u8]) {
+fn is_stream(output: cli.File?) -> Bool {
+  file = output else return true
+  file.text() is "/dev/stdout" | "/dev/stderr" | "/dev/fd/1" | "/dev/fd/2"
+}
+
+fn refuse_shared_output(options: Options) {
+  // Streams may share a file, as with `> file 2>&1`, since the map then follows the art.
+  if is_stream(options.out) and is_stream(options.map) { return }
+
+  refuse_same_file(options.out_file(), options.map_file(), "the map would overwrite the fitted art")
+}
+
+fn write(path: Path, bytes: [u8]) {
   io.save_or_print(path, add => add(bytes)) catch e { fail Failure.write_failed("{e}") }
 }
 
 fn run(options: Options) {
   // Nothing is written to a file until it has been compared with both inputs.
   claim before io.save_or_print(output, _) {
-    refuse_same_file(options.art?.path(), output, _) returned _
+    refuse_same_file(options.art_file(), output, _) returned _
       and refuse_same_file(options.chars?.path(), output, _) returned _
   }
 
-  (out, map) = (options.out?.path(), options.map?.path())
-  for input in [options.art?.path(), options.chars?.path()] {
-    for output in [out, map] {
+  for output in [options.out_file(), options.map_file()] {
+    for input in [options.art_file(), options.chars?.path()] {
       refuse_same_file(input, output, "an output would overwrite an input")
     }
   }
+
+  refuse_shared_output(options)
 
   (screen, page) = read_target(options)
   art = read_art(options.art?.path())
   known = Glossary.look_up(art.chars() + screen.chars.keys())
   fitted = fit.fit(art, screen, known)
   compromises = report.write(Comparison { art, fitted, target: screen, glossary: known })
-  write(out, encode(fitted, if options.raw { page } else { none }))
+  write(options.out_file(), encode(fitted, if options.raw { page } else { none }))
 
-  // Two names can only be compared once their file exists.
-  refuse_same_file(out, map, "the map would overwrite the fitted art")
-  if map is none { io.print_error(compromises.trim_suffix("\n")) } else { write(map, compromises) }
+  // Two names for a new file can only be compared now that it exists.
+  refuse_shared_output(options)
+  if options.map is none {
+    io.print_error(compromises.trim_suffix("\n"))
+  } else {
+    write(options.map_file(), compromises)
+  }
 }
 
 fn main() -> u8 {
