@@ -38,3 +38,10 @@ test "$status" = 2
 status=0
 "$PROGRAM" art --map nfo > nfo 2> error || status=$?
 test "$status" = 2
+
+# Output that can't be written is a failure, wherever it was going.
+for full in '--out /dev/full' '> /dev/full' '--map /dev/full' '2> /dev/full' '>&-' '2>&-'; do
+  status=0
+  eval '"$PROGRAM" art > nfo 2> error' "$full" || status=$?
+  test "$status" = 1
+done
