@@ -12,6 +12,7 @@ and the folder tmp/main.foreign, which has to stay beside it.
 
 The output is UTF-8 unless `--raw` asks for the code page's own bytes. The exit code is 0 if the art
 was written, even with breaks, 1 if it or the map couldn't be written, and 2 for bad input or options.
+If the art's reader stops early, as `| head` may, the run ends there with 141 and no map.
 
     original                  cp437                     its map
     ┏━━━━━━━━━━━━━━━━━━━━━━┓  ╒══════════════════════╕  wwwwwwwwwwwwwwwwwwwwwwww

@@ -109,6 +109,12 @@ fn write(path: Path, bytes: [u8]) {
   io.save_or_print(path, add => add(bytes)) catch e { fail Failure.write_failed("{e}") }
 }
 
+fn write_stderr(bytes: [u8]) {
+  if Stderr.write(bytes) is :failed(reason) {
+    fail Failure.write_failed("standard error: {reason}")
+  }
+}
+
 fn run(options: Options) {
   // Nothing is written to a file until it has been compared with both inputs.
   claim before io.save_or_print(output, _) {
@@ -134,7 +140,7 @@ fn run(options: Options) {
   // Two names for a new file can only be compared now that it exists.
   refuse_shared_output(options)
   if options.map is none {
-    io.print_error(compromises.trim_suffix("\n"))
+    write_stderr(compromises)
   } else {
     write(options.map_file(), compromises)
   }
