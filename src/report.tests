@@ -45,3 +45,18 @@ test "a name that isn't understood is listed even when nothing changed" {
   expect map_of("╳", "╳")
     .ends_with("not understood:\n╳  1 cell  U+2573 BOX DRAWINGS LIGHT DIAGONAL CROSS\n")
 }
+
+test "what's dropped from the start of a row is listed" {
+  expect map_of("\u{feff}a\n\u{200b}\u{6dd}1", "a1\u{200b}") == """
+    .
+    .
+
+    Key:
+    .  2 cells  unchanged
+
+    Dropped before the first column:
+    row 1  U+FEFF ZERO WIDTH NO-BREAK SPACE
+    row 2  U+06DD ARABIC END OF AYAH
+
+    """
+}
