@@ -1,6 +1,7 @@
 import ./fit
+import ./glossary
 import ./picture { Picture }
-import ./samples { glossary_for, only }
+import ./samples { Oddity, glossary_for, only }
 
 fn map_of(text: Str, set: Str) -> Text {
   (art, screen) = (Picture.parse(text), only(set))
@@ -59,4 +60,13 @@ test "what's dropped from the start of a row is listed" {
     row 2  U+06DD ARABIC END OF AYAH
 
     """
+}
+
+test "the map owns up to every character that's lost" (art: List<Oddity>, set: List<Oddity>) {
+  (text, listed) = (samples.write(art), samples.write(set))
+  (output, map) = (samples.fitted(text, only(listed)), map_of(text, listed))
+  expect map.contains("No compromises") == (output == text and not text.contains("╳"))
+  for char in text.chars {
+    expect (output + map).contains("{char}") or map.contains(glossary.code_point(char))
+  }
 }
