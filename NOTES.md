@@ -21,7 +21,7 @@
 - A prefix, such as the Arabic number sign, isn't part of a box-drawing character that follows it.
 - A wide character or a tab that the set lacks becomes one substitute, padded with spaces.
 - Invisible characters that the set lacks are dropped. One at the start of a row, such as a byte-order
-  mark, has no column, so it isn't on the map.
+  mark, has no column, so it has no mark, and is only listed below the map.
 - Line endings, LF or CR LF, are kept as they are, and don't have to be in the set.
 - The set has to include a space. What has no substitute becomes `?`, or a space if there's no `?`.
 - A lookalike isn't used where it would run into its neighbor, as ☝ would into a skin tone.

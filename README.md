@@ -34,7 +34,8 @@ If the art's reader stops early, as `| head` may, the run ends there with 141 an
 | `~` | It was replaced by a lookalike. |
 | `.` | It's unchanged. |
 
-Below the map are lists of the broken joins, the names that weren't understood, and the substitutes.
+Below the map are lists of the broken joins, the names that weren't understood, the substitutes, and
+anything with no width, such as a byte-order mark, that was dropped from the start of a row.
 
 ## How it works
 Python supplies the characters' names and the code pages, from a sandbox (src/python.py).
@@ -55,7 +56,7 @@ refuses only bad input, is tested.
 | Text that already fits comes back byte for byte. When something else doesn't fit, a character that's in the set and isn't a line is still kept, and so is a connected figure that's all in the set. | Which substitute the rest gets. |
 | Where two arms met and no longer do, both cells are marked `!`, and no other cell is. Arms of different weights only meet if they were drawn so, or if one is a `+`. | Reading each character's arms from its name. |
 | Each name from Python that begins with BOX DRAWINGS is either read as lines or flagged. A cell is marked `?` exactly when it begins with a flagged character, and such a character counts as having no arms. | Which names are understood, that Python is asked about every character, and that a box-drawing character always begins its cell. |
-| A character that changed is never marked as unchanged or blank. One that didn't always is, unless it has a `!` or a `?`. | The choice among `x`, `a`, `w`, `s` and `~`. Invisible characters at the start of a row have no cell, and so no mark. |
+| A character that changed is never marked as unchanged or blank. One that didn't always is, unless it has a `!` or a `?`. | The choice among `x`, `a`, `w`, `s` and `~`. Listing what's dropped from the start of a row, which has no cell to mark. |
 | No file is written until the system has said that it isn't a regular file that's an input. | That the system sees through links and redirections, and that the map doesn't overwrite the fitted art. Nothing guards against files being moved during a run. |
 
 ## What's only tested

@@ -13,7 +13,8 @@ pub fn write(comparison: Comparison) -> Text {
     text.add("{Text.from_chars(row.map(mark => mark.symbol))}\n")
   }
 
-  if grid.all(row => row.all(mark => not mark.is_compromise())) {
+  dropped = dropped_leads(comparison)
+  if dropped.is_empty() and grid.all(row => row.all(mark => not mark.is_compromise())) {
     return "{text}\nNo compromises.\n"
   }
 
@@ -21,6 +22,7 @@ pub fn write(comparison: Comparison) -> Text {
   text.add(section("Broken joins", breaks(comparison, grid)))
   text.add(section("Names not understood", unreadable_names(comparison, grid)))
   text.add(section("Substitutes", substitutes(comparison, grid)))
+  text.add(section("Dropped before the first column", dropped))
   text
 }
 
@@ -92,6 +94,21 @@ fn substitutes(comparison: Comparison, grid: [List<Mark>]) -> Table {
       cells(count),
       comparison.glossary.describe(before[0]),
     ])
+  }
+
+  rows
+}
+
+// These have no cell, and so no mark.
+fn dropped_leads(comparison: Comparison) -> Table {
+  var rows: Table = []
+  for at, row in comparison.art.rows {
+    kept = Set.of(comparison.fitted.rows[at].lead)
+    for char in row.lead {
+      if not kept.has(char) {
+        rows.push(["row {at + 1}", comparison.glossary.describe(char)])
+      }
+    }
   }
 
   rows
