@@ -29,3 +29,5 @@ test "nothing misleading is offered" {
 test "a substitute is one column wide" (cell: Text, among: Text) {
   if found(cell, "{among}{cell}") is some(char) { expect unicode.char_width(char) == 1 }
 }
+
+test "≠ doesn't become =" { expect found(each("≠", "=\u{338}"), "=") is none }
