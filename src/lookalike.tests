@@ -1,3 +1,5 @@
+import ./glossary { Glossary }
+
 fn found(cell: Str, among: Str) -> Char? {
   target = Target.from_chars(" {among}".char_list()) else panic("it has a space")
   find(cell.char_list(), target)
@@ -31,3 +33,16 @@ test "a substitute is one column wide" (cell: Text, among: Text) {
 }
 
 test "≠ doesn't become =" { expect found(each("≠", "=\u{338}"), "=") is none }
+
+test "no sign that denies something becomes one that doesn't" {
+  // These run from ASCII to the last block of mathematical signs.
+  chars = List.filled_by(0x2b00, code => Char.of(u32(code)) else panic("it's below the surrogates"))
+  known = Glossary.look_up(chars)
+  denials = chars.filter(
+    char => known.describe(char).words().any(word => word is "NOT" | "NEITHER" | "NEGATED")
+  )
+  others =
+    Target.from_chars(chars.filter(char => not denials.has(char))) else panic("it has a space")
+  expect denials.has('≠')
+  expect denials.filter(char => find([char], others) is not none) == []
+}
