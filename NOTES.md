@@ -25,6 +25,7 @@
 - Line endings, LF or CR LF, are kept as they are, and don't have to be in the set.
 - The set has to include a space. What has no substitute becomes `?`, or a space if there's no `?`.
 - A lookalike isn't used where it would run into its neighbor, as ☝ would into a skin tone.
+- A negated sign, such as ≠, has no substitute.
 - A code page is as Python has it, so cp437 has no ☺ or ► among its control codes. List them in a
   `--chars` file if the screen shows them.
 - Two box-drawing characters joined if they had arms that faced each other, of any weights.

@@ -43,12 +43,12 @@ test "the output has the same rows and columns, in the target's characters" (
 
 test "a substitute doesn't run into its neighbor to make one emoji" {
   expect fitted("☝\u{200b}🏽|", only("☝🏽|?")) == "?🏽|"
-  expect fitted("👩\u{200d}↮|", only("👩\u{200d}↔|?")) == "👩\u{200d}?|"
+  expect fitted("👩\u{200d}ⓜ|", only("👩\u{200d}Ⓜ|?")) == "👩\u{200d}?|"
   expect fitted("♥\u{fe0f}|", only("♥|?")) == "♥ |"
 }
 
 // Characters that Unicode may join to a neighbor, or that keep two of those apart.
-const clinging = "☝🏽↮↔🇦\t\u{200b}\u{200d}\u{fe0f}\u{d4e}".char_list()
+const clinging = "☝🏽ⓜⓂ🇦\t\u{200b}\u{200d}\u{fe0f}\u{d4e}".char_list()
 
 // Returns the rows whose width changes when they're fitted.
 fn shifted(rows: [Text], screen: Target, known: Glossary) -> List<Text> {

@@ -84,9 +84,13 @@ fn candidates(cell: [Char]) -> List<Char> {
   found + found.map(unicode.upper_char) + found.map(unicode.lower_char)
 }
 
-// Takes off accents and type styles. It's none for the likes of ½, which would mislead as a 1.
+const negating_slash = '\u{338}'
+
+// Takes off accents and type styles. It's none where that would mislead, as 1 for ½ or = for ≠.
 fn plain_form(char: Char) -> Char? {
   parts = unicode.nfkd("{char}").char_list()
+  if parts.has(negating_slash) { return none }
+
   [plain] = parts.filter(part => unicode.char_width(part) > 0) else return none
 
   // An accent that stands alone decomposes to a space, which is nothing like it.
