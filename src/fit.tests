@@ -87,3 +87,8 @@ test "figures that fit are left alone, above one that doesn't" (rows: List<List<
 test "only the invisible characters that the set lacks are dropped from the start of a row" {
   expect fitted("\u{feff}\u{200b}★", only("\u{200b}*")) == "\u{200b}*"
 }
+
+test "a letter in the set outlives the invisible character after it" {
+  expect fitted("ที่\u{200b}น้ำ\u{200b}|", page("cp874")) == "ที่น้ำ|"
+  expect fitted("猫\u{fe00}|", only("猫|?")) == "猫|"
+}
