@@ -92,3 +92,15 @@ test "a letter in the set outlives the invisible character after it" {
   expect fitted("ที่\u{200b}น้ำ\u{200b}|", page("cp874")) == "ที่น้ำ|"
   expect fitted("猫\u{fe00}|", only("猫|?")) == "猫|"
 }
+
+test "art that fits but for invisible characters loses just those" (art: List<(Oddity, Bool)>) {
+  invisible = each("\u{200b}", "\u{200c}", "\u{200e}", "\u{2060}", "\u{fe00}")
+  text = write(art.map(((oddity, _)) => oddity))
+  var littered = ""
+  for at, grapheme in unicode.graphemes(text).list() {
+    littered.add(grapheme)
+    if art[at % art.size].1 { littered.add(invisible) }
+  }
+
+  expect fitted(littered, only(text)) == text
+}
