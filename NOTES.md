@@ -22,6 +22,8 @@
 - A wide character or a tab that the set lacks becomes one substitute, padded with spaces.
 - Invisible characters that the set lacks are dropped. One at the start of a row, such as a byte-order
   mark, has no column, so it has no mark, and is only listed below the map.
+- A character is replaced whole if the set lacks one of its accents, or if dropping an invisible
+  character, such as the joiner in an emoji, would change the row's width.
 - Line endings, LF or CR LF, are kept as they are, and don't have to be in the set.
 - The set has to include a space. What has no substitute becomes `?`, or a space if there's no `?`.
 - A lookalike isn't used where it would run into its neighbor, as ☝ would into a skin tone.

@@ -51,9 +51,9 @@ refuses only bad input, is tested.
 | Proved | Where the proof stops, and tests take over |
 |-|-|
 | Reading the art into a grid of cells, and writing the grid as text, loses, adds and moves no character. | How many columns a wide character, an accent or a tab gets. |
-| The fitted grid has the same rows, cells and line endings. Each substitute is one column wide, with spaces in any other columns that its original covered. | That a substitute doesn't run into its neighbor to make one emoji. Widths are those of Stet's unicode library. |
+| The fitted grid has the same rows, cells and line endings. Each character keeps its width, or gets a substitute that's one column wide, with spaces in its other columns. | That a changed character doesn't run into its neighbor to make one emoji. Widths are those of Stet's unicode library. |
 | The fitted text has only the set's characters and line endings. Encoding it for `--raw` gives each character a byte that stands for it in Python's table. | Python's tables, and reading a `--chars` file. |
-| Text that already fits comes back byte for byte. When something else doesn't fit, a character that's in the set and isn't a line is still kept, and so is a connected figure that's all in the set. | Which substitute the rest gets. |
+| Text that already fits comes back byte for byte. When something else doesn't fit, a character that isn't a line is still kept if the set has it and any accents or invisible characters after it. So is a connected figure that's all in the set. | That a character is kept when only an invisible one after it has to go, and which substitute the rest gets. |
 | Where two arms met and no longer do, both cells are marked `!`, and no other cell is. Arms of different weights only meet if they were drawn so, or if one is a `+`. | Reading each character's arms from its name. |
 | Each name from Python that begins with BOX DRAWINGS is either read as lines or flagged. A cell is marked `?` exactly when it begins with a flagged character, and such a character counts as having no arms. | Which names are understood, that Python is asked about every character, and that a box-drawing character always begins its cell. |
 | A character that changed is never marked as unchanged or blank. One that didn't always is, unless it has a `!` or a `?`. | The choice among `x`, `a`, `w`, `s` and `~`. Listing what's dropped from the start of a row, which has no cell to mark. |

@@ -19,14 +19,20 @@ spec fn same_layout(first: Row, second: Row) -> Bool {
   first.cells.size == second.cells.size and first.ending == second.ending
 }
 
-// A cell is either kept, along with the columns that it covers, or becomes a character that's one
-// column wide, with a space in each of those columns.
+// A tab's columns aren't in its `width`, since they depend on where it is.
+spec fn keeps_width(original: Cell, fitted: Cell) -> Bool {
+  fitted == original
+    or (fitted.has('\t') == original.has('\t') and width(fitted) == width(original))
+}
+
+// A cell either keeps its width, and so the columns that it covers, or becomes a character that's
+// one column wide, with a space in each of those columns.
 spec fn same_widths(original: [Cell], fitted: [Cell]) -> Bool {
   fitted.size <= original.size and every column in 0..fitted.size {
     if not original[column].is_empty() {
-      fitted[column] == original[column]
+      keeps_width(original[column], fitted[column])
         or (fitted[column] is [char] and unicode.char_width(char) == 1)
-    } else if column == 0 or fitted[column - 1] == original[column - 1] {
+    } else if column == 0 or keeps_width(original[column - 1], fitted[column - 1]) {
       fitted[column].is_empty()
     } else {
       fitted[column] == [' ']
@@ -106,18 +112,47 @@ fn fit_row(
   var cells = List<Cell>()
   for column, cell in original.cells {
     piece = choices.get(Place { row, column }).map(choice => pieces[choice].char)
+    after = original.cells[column + 1..]
     if cell.is_empty() {
       // Substitutes are one column wide, so spaces fill what a replaced character covered.
-      is_covered = column == 0 or cells[column - 1] == original.cells[column - 1]
+      is_covered = column == 0 or takes_same_columns(cells[column - 1], original.cells[column - 1])
       cells.push(if is_covered { [] } else { [' '] })
-    } else if target.has_all(cell) and (piece is none or piece == cell[0]) {
-      cells.push(cell)
+    } else if (piece is none or piece == cell[0])
+        and keep(cells, cell, after, target) is some(kept) {
+      cells.push(kept)
     } else {
-      cells.push([piece else substitute(cells, cell, original.cells[column + 1..], target)])
+      cells.push([piece else substitute(cells, cell, after, target)])
     }
   }
 
   Row { lead: original.lead.filter(char => target.has(char)), cells, ending: original.ending }
+}
+
+// Returns the cell without any invisible characters that the target lacks, if the rest can stay.
+fn keep(before: [Cell], cell: Cell, after: [Cell], target: Target) -> Cell? {
+  claim if target.has_all(cell) { result == cell }
+  claim if result is some(kept) { target.has_all(kept) and keeps_width(cell, kept) }
+
+  if target.has_all(cell) { return cell }
+  if not cell.all(char => target.has(char) or is_invisible(char)) { return none }
+
+  // Dropping a joiner can split one emoji, and dropping a zero-width space can merge two.
+  rest = cell.filter(char => target.has(char))
+  left = before.last_where(other => not other.is_empty()) else []
+  right = after.first_where(other => not other.is_empty()) else []
+  is_in_place =
+    takes_same_columns(rest, cell) and width(left + rest + right) == width(left + cell + right)
+  if is_in_place { rest } else { none }
+}
+
+fn width(chars: [Char]) -> Int { unicode.display_width(Text.from_chars(chars)) }
+
+fn takes_same_columns(one: Cell, other: Cell) -> Bool {
+  one == other or (one.has('\t') == other.has('\t') and width(one) == width(other))
+}
+
+fn is_invisible(char: Char) -> Bool {
+  unicode.is_default_ignorable(char) and unicode.char_width(char) == 0
 }
 
 fn substitute(before: [Cell], cell: Cell, after: [Cell], target: Target) -> Char {

@@ -44,6 +44,8 @@ test "the output has the same rows and columns, in the target's characters" (
 test "a substitute doesn't run into its neighbor to make one emoji" {
   expect fitted("☝\u{200b}🏽|", only("☝🏽|?")) == "?🏽|"
   expect fitted("👩\u{200d}ⓜ|", only("👩\u{200d}Ⓜ|?")) == "👩\u{200d}?|"
+  expect fitted("👩\u{200b}🏽|", only("👩🏽|?")) == "? 🏽|"
+  expect fitted("👩\u{200d}💻|", only("👩💻|?")) == "? |"
   expect fitted("♥\u{fe0f}|", only("♥|?")) == "♥ |"
 }
 
@@ -91,6 +93,7 @@ test "only the invisible characters that the set lacks are dropped from the star
 test "a letter in the set outlives the invisible character after it" {
   expect fitted("ที่\u{200b}น้ำ\u{200b}|", page("cp874")) == "ที่น้ำ|"
   expect fitted("猫\u{fe00}|", only("猫|?")) == "猫|"
+  expect fitted("\u{200c}\u{e33}|", page("cp874")) == "\u{e33}|"
 }
 
 test "art that fits but for invisible characters loses just those" (art: List<(Oddity, Bool)>) {

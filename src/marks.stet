@@ -114,7 +114,7 @@ fn Comparison.mark(self, place: Place) -> Mark {
     :unreadable => :unreadable
     _ if before == after => if original is ' ' | '\t' { :blank } else { :kept }
     :lines(lines) => line_mark(lines, after, @glossary)
-    :not_box_drawing => if lookalike.find(before, @target) == after[0] {
+    :not_box_drawing => if before.has(after[0]) or lookalike.find(before, @target) == after[0] {
       :lookalike
     } else {
       :missing

@@ -40,3 +40,7 @@ test "a tab that the set lacks becomes spaces" {
   expect fitted("\ta", only("a?")) == "        a"
   expect marked("\ta", only("a?")) == "~       ."
 }
+
+test "a character that only lost an invisible one isn't marked as missing" {
+  expect marked("猫\u{200b}a\u{200b}", only("猫a?")) == "~ ~"
+}
