@@ -106,6 +106,11 @@ const max_failures = 8
 
 // Tries changes until a whole round finds none that helps. Each lowers the cost, so this ends.
 fn Drawing.improve(edit self) {
+  // The work grows no faster than the figure. These are the calls that go through all the pieces.
+  claim Drawing.promising_pieces.calls.size + Drawing.best_match.calls.size
+    <= 500_000 + 4 * @nodes.size * @pieces.size
+  claim terminates
+
   loop {
     var failures = Map<Change, Int>(), has_improved = false
     for at in 0..@nodes.size {
