@@ -42,7 +42,8 @@ Python supplies the characters' names and the code pages, from a sandbox (src/py
 src/shape.stet reads arms and weights from the names, and src/figure.stet finds what's connected.
 src/drawing.stet drafts each figure and improves it a stroke at a time. It avoids breaks first, then
 added or lost arms, and then changes of weight and style. That's a local search, so with an unusual
-set it can miss the best drawing. src/marks.stet then compares the result with the original.
+set it can miss the best drawing. On a figure of thousands of junctions it can also run out of steps,
+and keeps the best drawing so far. src/marks.stet then compares the result with the original.
 
 ## What's proved
 These hold for every picture and set, whenever the program gives an answer. That it gives one, and
@@ -57,6 +58,7 @@ refuses only bad input, is tested.
 | Where two arms met and no longer do, both cells are marked `!`, and no other cell is. Arms of different weights only meet if they were drawn so, or if one is a `+`. | Reading each character's arms from its name. |
 | Each name from Python that begins with BOX DRAWINGS is either read as lines or flagged. A cell is marked `?` exactly when it begins with a flagged character, and such a character counts as having no arms. | Which names are understood, that Python is asked about every character, and that a box-drawing character always begins its cell. |
 | A character that changed is never marked as unchanged or blank. One that didn't always is, unless it has a `!` or a `?`. | The choice among `x`, `a`, `w`, `s` and `~`. Listing what's dropped from the start of a row, which has no cell to mark. |
+| Improving a figure ends, after a number of steps that grows no faster than the figure. | The time that a step takes, and the time of everything else. |
 | No file is written until the system has said that it isn't a regular file that's an input. | That the system sees through links and redirections, and that the map doesn't overwrite the fitted art. Nothing guards against files being moved during a run. |
 
 ## What's only tested
@@ -65,8 +67,8 @@ Besides the right-hand column above:
   its lists. test/tangle.py checks the built program's files, on a large random picture.
 - The arms of all 125 readable characters in the Box Drawing block, against test/arms.txt, which was
   written by eye.
-- The search's choices, and that it ends. No test breaks a line in cp437, cp850, cp864, KOI8-U or
-  ASCII, or in a set with `┼`, `╋`, `╬` or `+`.
+- The search's choices. No test breaks a line in cp437, cp850, cp864, KOI8-U or ASCII, or in a set
+  with `┼`, `╋`, `╬` or `+`.
 - How near the search comes to the best drawing, which src/best_drawing.tests finds by brute force for
   figures of six cells. It finds the best for all 100 that are tried in cp437, cp850 and ASCII. With
   random sets of seven characters, it misses 35 of 400, and 9 of those have a break that could have

@@ -104,18 +104,44 @@ type Change = (Int, Int)
 // after this many failures. That keeps a round's failed work in proportion to the figure's size.
 const max_failures = 8
 
-// Tries changes until a whole round finds none that helps. Each lowers the cost, so this ends.
+// A long repeating pattern can go on improving a little at a time, so the steps are limited too.
+// Ordinary figures finish well inside this.
+const steps_per_figure = 500_000
+const steps_per_node_and_piece = 4
+
+// Tries changes until a whole round finds none that helps, or it runs out of steps.
 fn Drawing.improve(edit self) {
   // The work grows no faster than the figure. These are the calls that go through all the pieces.
   claim Drawing.promising_pieces.calls.size + Drawing.best_match.calls.size
     <= 500_000 + 4 * @nodes.size * @pieces.size
   claim terminates
 
+  var steps_left: Size = steps_per_figure + steps_per_node_and_piece * @nodes.size * @pieces.size
+  spec allowed = steps_left
   loop {
+    invariant 0
+      <= steps_left
+      <= allowed - Drawing.promising_pieces.calls.size - Drawing.best_match.calls.size
+    decreases steps_left
+
+    spec at_start = steps_left
     var failures = Map<Change, Int>(), has_improved = false
     for at in 0..@nodes.size {
+      invariant 0
+        <= steps_left
+        <= allowed - Drawing.promising_pieces.calls.size - Drawing.best_match.calls.size
+      invariant steps_left <= at_start - at and (at > 0 or not has_improved)
+
+      if steps_left == 0 { return }
+
+      steps_left -= 1
       for piece in @promising_pieces(at) {
-        if @try_change(at, piece, edit failures) {
+        invariant 0
+          <= steps_left
+          <= allowed - Drawing.promising_pieces.calls.size - Drawing.best_match.calls.size
+        invariant steps_left < at_start - at
+
+        if @try_change(at, piece, edit failures, edit steps_left) {
           has_improved = true
           break
         }
@@ -143,12 +169,25 @@ fn Drawing.promising_pieces(self, at: Int) -> List<Int> {
 
 // Gives a node a new piece, and carries the change along each line that it would break. No node
 // changes twice. If the figure is no better for it, puts everything back and returns false.
-fn Drawing.try_change(edit self, start: Int, piece: Int, edit failures: Map<Change, Int>) -> Bool {
+fn Drawing.try_change(
+  edit self,
+  start: Int,
+  piece: Int,
+  edit failures: Map<Change, Int>,
+  edit steps_left: Size,
+) -> Bool {
+  claim Drawing.best_match.calls.size + steps_left <= old steps_left
+
   var previous = Map<Int, Int>(), before = Cost {}, after = Cost {}, waiting = Deque<Int>()
   waiting.push_back(start)
   while waiting.pop_front() is some(at) {
-    if previous.has(at) { continue }
+    invariant Drawing.best_match.calls.size + steps_left <= old steps_left
+    decreases (steps_left, waiting.size)
 
+    if previous.has(at) { continue }
+    if steps_left == 0 { break }
+
+    steps_left -= 1
     replacement = if at == start { piece } else { @best_match(at, previous) }
     if failures.get((at, replacement)) == max_failures { break }
 
