@@ -23,3 +23,14 @@ def check_border(rows, page):
 
 check_border([("╤┮", "╥═╥", "┰┱"), ("╈╀", "┼━┾", "╬╁"), ("┻┻", "┹═┷", "╧┺")], "cp437")
 check_border([("═╤", "╥╤┳", "┬┯"), ("─╃", "╇┽┿", "┽╅"), ("╾╨", "┺┷╧", "╩┹")], "koi8-u")
+
+RUN = 60_000
+plain_seconds = cpu_seconds("★" * 2 * RUN)
+
+
+def check_row(first, second):
+    ratio = cpu_seconds(first * RUN + second * RUN) / plain_seconds
+    assert ratio < 15, f"a row of {first!a} and {second!a} took {ratio:.0f} times as long as stars"
+
+
+check_row("\u1100", "\u200b")
