@@ -1,6 +1,7 @@
 #!/usr/bin/env python3
 """Checks that time grows in proportion to the art. It only compares runs, to suit any machine."""
 
+import itertools
 import os
 import subprocess
 
@@ -33,4 +34,7 @@ def check_row(first, second):
     assert ratio < 15, f"a row of {first!a} and {second!a} took {ratio:.0f} times as long as stars"
 
 
-check_row("\u1100", "\u200b")
+# One for each way in which characters take columns or cling together.
+KINDS = "━\t👩🇦\u0301\u0600\u0d4e\u0e33\u1100\u200b\u200d"
+for first, second in itertools.product(KINDS, repeat=2):
+    check_row(first, second)
