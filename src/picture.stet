@@ -62,11 +62,12 @@ fn parse_row(line: Str, number: Int) -> Row {
   }
 
   (body, ending) = split_ending(line)
-  var row = Row { lead: [], cells: [], ending }, rest = body
+  var row = Row { lead: [], cells: [], ending }, rest = body, last_start = 0
   while not rest.is_empty() {
     // What's been read, followed by what's left, is the whole line.
     invariant codes(row.body()) + utf8_chars(rest) == utf8_chars(body)
     invariant row.ending == ending and is_one_line(row.body())
+    invariant row.is_covered_after(last_start)
 
     size = first_grapheme_size(rest)
     grapheme = rest[..size]
@@ -77,24 +78,33 @@ fn parse_row(line: Str, number: Int) -> Row {
     }
 
     to_tab_stop = tab_width - row.cells.size % tab_width
-    row.add(chars, if grapheme == "\t" { to_tab_stop } else { unicode.display_width(grapheme) })
+    width = if grapheme == "\t" { to_tab_stop } else { unicode.display_width(grapheme) }
+    row.add(chars, width, edit last_start)
     rest = rest[size..]
   }
 
   row
 }
 
-fn Row.add(edit self, take chars: List<Char>, width: Int) {
+// `last_start` is the last cell that isn't empty. There's no limit to how far back that can be.
+fn Row.add(edit self, take chars: List<Char>, width: Int, edit last_start: Int) {
+  proved require @is_covered_after(last_start)
+  claim @is_covered_after(last_start)
   claim @body() == (old self).body() + old chars and @ending == old @ending
 
   if width > 0 {
+    last_start = @cells.size
     @cells.push(chars)
     @cells.grow_by(width - 1, [])
-  } else if @cells.find_last_where(cell => not cell.is_empty()) is some(previous) {
-    @cells[previous].extend(chars)
-  } else {
+  } else if @cells.is_empty() {
     @lead.extend(chars)
+  } else {
+    @cells[last_start].extend(chars)
   }
+}
+
+spec fn Row.is_covered_after(self, start: Int) -> Bool {
+  every column, cell in @cells { column <= start or cell.is_empty() }
 }
 
 // Unicode joins a prefix, such as the Arabic number sign, to whatever follows it. Here it's kept
