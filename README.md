@@ -65,7 +65,7 @@ refuses only bad input, is tested.
 Besides the right-hand column above:
 - That the command hands each step's result to the next, and writing the marks out as the map, with
   its lists. test/tangle.py checks the built program's files, on a large random picture.
-- That time grows in proportion to the art, for long borders and long rows (test/growth.py).
+- That time grows in proportion to the art, for long borders and long rows.
 - The arms of all 125 readable characters in the Box Drawing block, against test/arms.txt, which was
   written by eye.
 - The search's choices. No test breaks a line in cp437, cp850, cp864, KOI8-U or ASCII, or in a set
