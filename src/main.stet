@@ -68,7 +68,7 @@ fn encode(fitted: Picture, page: CodePage?) -> List<u8> {
   some(known) = page else return fitted.text().into_bytes()
 
   // Everything else in a fitted picture came from the code page.
-  known.encode(fitted.chars()) else fail Failure.bad_input("the code page has no line endings")
+  known.encode(fitted.chars()) else panic("each of Python's code pages has CR and LF")
 }
 
 // These lead to the files that the standard streams are redirected to or from.
