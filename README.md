@@ -59,7 +59,7 @@ refuses only bad input, is tested.
 | Each name from Python that begins with BOX DRAWINGS is either read as lines or flagged. A cell is marked `?` exactly when it begins with a flagged character, and such a character counts as having no arms. | Which names are understood, that Python is asked about every character, and that a box-drawing character always begins its cell. |
 | A character that changed is never marked as unchanged or blank. One that didn't always is, unless it has a `!` or a `?`. | The choice among `x`, `a`, `w`, `s` and `~`. Listing what's dropped from the start of a row, which has no cell to mark. |
 | Improving a figure ends, after a number of steps that grows no faster than the figure. | The time that a step takes, and the time of everything else. |
-| No file is written until the system has said that it isn't a regular file that's an input. | That the system sees through links and redirections, and that the map doesn't overwrite the fitted art. Nothing guards against files being moved during a run. |
+| Neither the art nor the map is written until the system has said that it isn't going to a regular file that's an input. | That the system sees through links and redirections, and that the map doesn't overwrite the fitted art. Nothing guards against files being moved during a run. |
 
 ## What's only tested
 Besides the right-hand column above:

@@ -122,6 +122,11 @@ fn run(options: Options) {
       and refuse_same_file(options.chars?.path(), output, _) returned _
   }
 
+  claim before Stderr.write(_) {
+    refuse_same_file(options.art_file(), options.map_file(), _) returned _
+      and refuse_same_file(options.chars?.path(), options.map_file(), _) returned _
+  }
+
   for output in [options.out_file(), options.map_file()] {
     for input in [options.art_file(), options.chars?.path()] {
       refuse_same_file(input, output, "an output would overwrite an input")
