@@ -6,7 +6,19 @@
 - **Does a single line that meets a double one still join?** Taken as no, unless the artist drew
   that very meeting. Two arms join afterwards if they have the same weight, or both are as drawn.
 - **Does art with ANSI color codes have to be read?** Taken as no. Control characters other than tabs
-  and line endings are refused, since there's no telling which column comes after one.
+  and line endings are refused, since there's no telling which column comes after one. That includes
+  a DOS end-of-file mark, and holds even if the rest of the art already fits.
+- **Does the old screen have tab stops, and put accents on their letters?** Taken as yes, so a tab or a
+  separate accent that's in the code page is kept. On a screen that gives each byte a column, the rest
+  of the row would move. The alternative is to replace them, even in art that already fits.
+- **Must every break that can be avoided be avoided?** Taken as no, as long as it's marked. With a
+  `--chars` set that lacks many junctions, the search sometimes misses a drawing with fewer breaks.
+  An exact search could take very long on a dense figure.
+- **May lines that were apart come to touch?** Taken as yes: `╴╶` becomes `──` in cp437, marked as added
+  arms. The alternative is a space or a `?` for a half line.
+- **Should a character with no name be flagged?** Taken as no. Box-drawing characters that are newer
+  than Python's unicodedata, such as U+1CC1B in Python 3.11, are treated as text, so they're marked `x`
+  and not `?` or `!`. Flagging them would flag every new emoji and private-use character too.
 
 ## Rules that must always hold
 1. My picture keeps exactly its rows and columns.
@@ -36,6 +48,5 @@
 - A character that's in the set may still change, to stay joined to one that isn't. Anything else
   that's in the set, whether text or a whole figure, is left alone.
 - A name that isn't understood is flagged even when its character is kept.
-- A character that's newer than Python's unicodedata has no name, so it's treated as text.
 - The art and the map may share a file only as standard streams, as with `> file 2>&1`. Otherwise the
   run is refused. If the file didn't exist, that's only found out once it has been given the art.
