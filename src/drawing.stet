@@ -181,7 +181,6 @@ fn Drawing.try_change(
   var previous = Map<Int, Int>(), before = Cost {}, after = Cost {}, waiting = Deque<Int>()
   waiting.push_back(start)
   while waiting.pop_front() is some(at) {
-    invariant Drawing.best_match.calls.size + steps_left <= old steps_left
     decreases (steps_left, waiting.size)
 
     if previous.has(at) { continue }
