@@ -119,37 +119,34 @@ fn Drawing.improve(edit self) {
   var steps_left: Size = steps_per_figure + steps_per_node_and_piece * @nodes.size * @pieces.size
   spec allowed = steps_left
   loop {
-    invariant 0
-      <= steps_left
-      <= allowed - Drawing.promising_pieces.calls.size - Drawing.best_match.calls.size
+    invariant Drawing.promising_pieces.calls.size + Drawing.best_match.calls.size
+      <= allowed - steps_left
     decreases steps_left
 
-    spec at_start = steps_left
-    var failures = Map<Change, Int>(), has_improved = false
-    for at in 0..@nodes.size {
-      invariant 0
-        <= steps_left
-        <= allowed - Drawing.promising_pieces.calls.size - Drawing.best_match.calls.size
-      invariant steps_left <= at_start - at and (at > 0 or not has_improved)
+    if not @try_each_node(edit steps_left) { return }
+  }
+}
 
-      if steps_left == 0 { return }
+// Makes one round, and says whether to make another.
+fn Drawing.try_each_node(edit self, edit steps_left: Size) -> Bool {
+  claim Drawing.promising_pieces.calls.size + Drawing.best_match.calls.size
+    <= old steps_left - steps_left
+  claim if result { steps_left < old steps_left }
 
-      steps_left -= 1
-      for piece in @promising_pieces(at) {
-        invariant 0
-          <= steps_left
-          <= allowed - Drawing.promising_pieces.calls.size - Drawing.best_match.calls.size
-        invariant steps_left < at_start - at
+  var failures = Map<Change, Int>(), has_improved = false
+  for at in 0..@nodes.size {
+    if steps_left == 0 { return false }
 
-        if @try_change(at, piece, edit failures, edit steps_left) {
-          has_improved = true
-          break
-        }
+    steps_left -= 1
+    for piece in @promising_pieces(at) {
+      if @try_change(at, piece, edit failures, edit steps_left) {
+        has_improved = true
+        break
       }
     }
-
-    if not has_improved { return }
   }
+
+  has_improved
 }
 
 // Returns the pieces that are nearer to the original or would mend a break, nearest first.
