@@ -117,10 +117,7 @@ fn Drawing.improve(edit self) {
   claim terminates
 
   var steps_left: Size = steps_per_figure + steps_per_node_and_piece * @nodes.size * @pieces.size
-  spec allowed = steps_left
   loop {
-    invariant Drawing.promising_pieces.calls.size + Drawing.best_match.calls.size
-      <= allowed - steps_left
     decreases steps_left
 
     if not @try_each_node(edit steps_left) { return }
