@@ -1,34 +1,33 @@
 # Notes
 
 ## Open questions
-- **Which old screen?** SPEC.md names no character set. The default is the IBM PC's code page 437,
-  and the user can name another code page or list the characters in a file.
-- **Does a single line that meets a double one still join?** Taken as no, unless the artist drew
-  that very meeting. Two arms join afterwards if they have the same weight, or both are as drawn.
-- **Does art with ANSI color codes have to be read?** Taken as no. Control characters other than tabs
-  and line endings are refused, since there's no telling which column comes after one. That includes
-  a DOS end-of-file mark, and holds even if the rest of the art already fits.
-- **Does the old screen have tab stops, and put accents on their letters?** Taken as yes, so a tab or a
-  separate accent that's in the code page is kept. On a screen that gives each byte a column, the rest
-  of the row would move. The alternative is to replace them, even in art that already fits.
-- **Must every break that can be avoided be avoided?** Taken as no, as long as it's marked. With a
-  `--chars` set that lacks many junctions, the search sometimes misses a drawing with fewer breaks.
-  An exact search could take very long on a dense figure.
-- **May lines that were apart come to touch?** Taken as yes: `╴╶` becomes `──` in cp437, marked as added
-  arms. The alternative is a space or a `?` for a half line.
-- **Should a character with no name be flagged?** Taken as no. Box-drawing characters that are newer
-  than Python's unicodedata, such as U+1CC1B in Python 3.11, are treated as text, so they're marked `x`
-  and not `?` or `!`. Flagging them would flag every new emoji and private-use character too.
+- **Which characters are spaces, whose foreground doesn't count on the map?** Taken as U+0020 and the
+  tab in the original, unless they carry an accent. So the foreground of a no-break space or a blank
+  Braille pattern counts, though nobody can see it.
 
 ## Rules that must always hold
 1. My picture keeps exactly its rows and columns.
-2. It comes out in characters that my screen has, and no others.
+2. It comes out in characters that my screen has and color codes that it knows, and no others.
 3. Lines that joined still join, or the map marks the break on both sides.
-4. If my art already fits, I get it back unchanged.
+4. If my art's characters and codes already fit, I get it back byte for byte, unless I ask for no color.
 5. If a box-drawing character's name can't be understood, I'm told, and its arms aren't guessed.
 6. My input files are never overwritten, whether I name them or redirect them.
+7. Color never changes the drawing: with the codes taken out, I get exactly what my uncolored art gives,
+   with the same breaks marked.
+8. Nothing vanishes: a character whose two colors differed still has two that differ.
 
 ## Other rules
+- The default set is the IBM PC's code page 437. The user can name another, or list the characters.
+- Two arms join afterwards if they have the same weight, or both are as drawn. So a single line that
+  meets a double one only joins it if the artist drew that very meeting.
+- The screen has tab stops and puts accents on their letters, so a tab or a separate accent that's in
+  the set is kept.
+- A break that could have been avoided is allowed, as long as it's marked.
+- Lines that were apart may come to touch: `╴╶` becomes `──` in cp437, marked as added arms.
+- A character with no name isn't flagged. Box-drawing characters that are newer than Python's
+  unicodedata are treated as text, so they're marked `x` and not `?` or `!`.
+- Control characters other than tabs, line endings and color codes are refused, even a DOS end-of-file
+  mark, and even if the rest of the art already fits.
 - A column is a terminal's: a wide character takes two, an accent none, and tabs stop every eight.
 - A prefix, such as the Arabic number sign, isn't part of a box-drawing character that follows it.
 - A wide character or a tab that the set lacks becomes one substitute, padded with spaces.
@@ -50,3 +49,13 @@
 - A name that isn't understood is flagged even when its character is kept.
 - The art and the map may share a file only as standard streams, as with `> file 2>&1`. Otherwise the
   run is refused. If the file didn't exist, that's only found out once it has been given the art.
+- A bad code's place is that of its ESC. Only the first bad code or control character is reported.
+- A code may stand between a CR and its LF, which are still one line ending.
+- Two colors are the same if their red, green and blue are, however the codes named them.
+- When codes stay as written, one inside a character that's replaced goes after the substitute and its
+  padding. If the character only loses invisible parts, the code stays among the rest, after the first.
+- Invisible characters at the start of a row have no colors, so a rewritten code goes after them.
+- `--raw` writes codes in the code page's own bytes, as it does line endings. In EBCDIC they aren't ASCII.
+- A wide character or a tab gets its `c` in its first column, and counts as one cell under "Colors".
+- A change is a pair of colors, whether of a foreground or a background. A character with the same
+  change in both counts once.
