@@ -54,3 +54,6 @@ pub fn boxes(codes: [BoxCode]) -> Text {
 }
 
 pub fn tangle(rows: [List<BoxCode>]) -> Text { rows.map(row => boxes(row)).join("\n") }
+
+// Lets a test write ESC as ^.
+pub fn escaped(text: Str) -> Text { text.replace("^", "\u{1b}") }
