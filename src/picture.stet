@@ -139,7 +139,7 @@ pub spec fn Picture.first_char(self, row: Int, column: Int) -> Char? {
   if @rows[row].cells[column] is [first, ..] { first } else { none }
 }
 
-fn Ending.chars(self) -> List<Char> {
+pub fn Ending.chars(self) -> List<Char> {
   match self {
     :lf => ['\n']
     :crlf => ['\r', '\n']
