@@ -1,4 +1,5 @@
 // Color codes are kept apart from the characters, so that they can't affect the drawing.
+import ./color { ScreenLook }
 import ./pen { Pen }
 
 pub const escape = '\u{1b}'
@@ -7,6 +8,25 @@ pub data Code {
   at: Int,  // how many characters of the uncolored text come before it
   written: List<Char>,
   numbers: List<u8>,
+}
+
+// Says whether the old screen knows all of its numbers.
+pub fn Code.is_known(self) -> Bool {
+  @numbers.all(number => number is 0 | 1 | 5 | 30..=37 | 40..=47)
+}
+
+// Returns a code that gives this look, whatever came before it.
+pub fn Code.showing(look: ScreenLook, at: Int) -> Code {
+  var numbers: List<u8> = [0]
+  if look != color.plain {
+    if look.foreground >= 8 { numbers.push(1) }
+    if look.blinks or look.background >= 8 { numbers.push(5) }
+    numbers.push(30 + look.foreground % 8)
+    numbers.push(40 + look.background % 8)
+  }
+
+  listed = numbers.map(number => "{number}").join(";")
+  Code { at, written: "{escape}[{listed}m".char_list(), numbers }
 }
 
 // Returns the uncolored text and its codes. An escape that isn't a good code stays in the text.

@@ -46,3 +46,26 @@ test "codes go back where they were" (scraps: List<Scrap>) {
   (uncolored, codes) = take_out(chars)
   expect put_in(uncolored, codes) == chars
 }
+
+test "the code for each look that a screen has reads back as that look" {
+  has_ice = each(false, true)
+  for foreground in 0..16 {
+    for attribute in 0..16 {
+      // The background's top bit either brightens it or blinks.
+      (background, blinks) = if has_ice {
+        (attribute, false)
+      } else {
+        (attribute % 8, attribute >= 8)
+      }
+
+      look = ScreenLook { foreground: u8(foreground), background: u8(background), blinks }
+      code = Code.showing(look, 0)
+      expect take_out(code.written) == ([], [code]) and code.is_known()
+      expect Pen().after(code.numbers)?.look(has_ice) == color.Look {
+        foreground: color.screen_colors[foreground],
+        background: color.screen_colors[background],
+        blinks,
+      }
+    }
+  }
+}
