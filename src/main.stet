@@ -1,12 +1,15 @@
-// boxfit [--to CODE_PAGE | --chars FILE] [--raw] [--out FILE] [--map FILE] [ART]
+// boxfit [--to CODE_PAGE | --chars FILE] [--raw] [--ice] [--no-color] [--out FILE] [--map FILE]
+// [ART]
 import cli
 import io
 import system
 import ./code_page { CodePage }
+import ./color_code
+import ./colored { Colored }
+import ./coloring { Coloring }
 import ./fit
 import ./glossary { Glossary }
 import ./marks { Comparison }
-import ./picture { Picture }
 import ./report
 import ./target { Target }
 
@@ -16,6 +19,8 @@ data Options {
   to: Text?,             // fit to a code page, such as cp850, koi8-r or ascii (default: cp437)
   chars: cli.File?,      // fit to the characters in a UTF-8 file instead
   raw: Bool,             // write the code page's own bytes, and not UTF-8
+  ice: Bool,             // the color code 5 brightens the background, and doesn't blink
+  no_color: Bool,        // leave out every color code
   out: cli.File?,        // write the art here (default: standard output)
   map: cli.File?,        // write the map of compromises here (default: standard error)
 }
@@ -40,11 +45,15 @@ fn read_text(path: Path?, what: Str) -> Text {
   bytes.into_text() else fail Failure.bad_input("{what} isn't UTF-8")
 }
 
-fn read_art(path: Path?) -> Picture {
-  text = read_text(path, "the art")
-  Picture.parse(text) catch e {
-    fail Failure.bad_input("{e.place} has the control character {glossary.code_point(e.char)}")
+fn read_art(options: Options) -> Colored {
+  text = read_text(options.art?.path(), "the art")
+  art = Colored.parse(text) catch e {
+    problem = "{e.place} has the control character {glossary.code_point(e.char)}"
+    hint = if e.char == color_code.escape { ", which doesn't begin a known color code" } else { "" }
+    fail Failure.bad_input(problem + hint)
   }
+
+  if options.no_color { Colored { ..art, codes: [] } } else { art }
 }
 
 // Returns the code page too, if that's where the target comes from.
@@ -64,11 +73,12 @@ fn target_of(chars: [Char]) -> Target {
   Target.from_chars(chars) else fail Failure.bad_input("the character set has to include a space")
 }
 
-fn encode(fitted: Picture, page: CodePage?) -> List<u8> {
+fn encode(fitted: Colored, page: CodePage?) -> List<u8> {
   some(known) = page else return fitted.text().into_bytes()
 
   // Everything else in a fitted picture came from the code page.
-  known.encode(fitted.chars()) else panic("each of Python's code pages has CR and LF")
+  known.encode(fitted.chars())
+    else panic("each of Python's code pages can write line endings and color codes")
 }
 
 // These lead to the files that the standard streams are redirected to or from.
@@ -136,11 +146,16 @@ fn run(options: Options) {
   refuse_shared_output(options)
 
   (screen, page) = read_target(options)
-  art = read_art(options.art?.path())
-  known = Glossary.look_up(art.chars() + screen.chars.keys())
-  fitted = fit.fit(art, screen, known)
-  compromises = report.write(Comparison { art, fitted, target: screen, glossary: known })
-  write(options.out_file(), encode(fitted, if options.raw { page } else { none }))
+  art = read_art(options)
+  known = Glossary.look_up(art.picture.chars() + screen.chars.keys())
+  fitted = fit.fit(art.picture, screen, known)
+  colors = Coloring(art, options.ice)
+  compromises =
+    report.write(Comparison { art: art.picture, fitted, target: screen, glossary: known })
+  write(
+    options.out_file(),
+    encode(colors.apply(art, fitted), if options.raw { page } else { none }),
+  )
 
   // Two names for a new file can only be compared now that it exists.
   refuse_shared_output(options)

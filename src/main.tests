@@ -1,4 +1,5 @@
 import server/scenarios { CommandResult, read_file, read_file_bytes, run_command, write_file }
+import ./samples { escaped }
 
 const frame = "╭─╮\n╰─╯\n"
 
@@ -35,8 +36,8 @@ test "bad input is refused with a reason" with scenarios {
     expect run_command("art --chars old") == refusal("the character set isn't UTF-8")
     expect run_command("art --chars tight") == refusal("the character set has to include a space")
     expect run_command("art --to utf-8") == refusal("\"utf-8\" isn't a single-byte code page")
-    expect run_command("", input: "a\u{1b}[0m")
-      == refusal("row 1, column 2 has the control character U+001B")
+    expect run_command("", input: "a\u{1a}")
+      == refusal("row 1, column 2 has the control character U+001A")
     expect run_command("art --chars set --to ascii").stderr.contains("not both")
     expect run_command("art --chars set --raw").stderr.contains("--raw needs a code page")
   })
@@ -65,5 +66,103 @@ test "the map goes to standard error, or to a file of its own" with scenarios {
     expect run_command("art --out new --map ./new")
       == refusal("the map would overwrite the fitted art")
     expect read_file("new") == "┌─┐\n└─┘\n"
+  })
+}
+
+// Expects the art to be fitted, and returns its map.
+fn expect_fitted(arguments: Str, art: Str, output: Str) -> Text {
+  ran = run_command(arguments, input: escaped(art))
+  expect (ran.exit_code, ran.stdout) == (0, escaped(output))
+  ran.stderr
+}
+
+test "codes that the screen knows stay around the substitutes" with scenarios {
+  with_tool(() => {
+    _ = expect_fitted(
+      "",
+      "^[1;36m╭─^[35m┬─╮\n│^[0;44m★^[0m│ ^[31m│\n╰─┴─╯^[0m\n",
+      "^[1;36m┌─^[35m┬─┐\n│^[0;44m*^[0m│ ^[31m│\n└─┴─┘^[0m\n",
+    )
+  })
+}
+
+test "colored art that fits comes back byte for byte" with scenarios {
+  with_tool(() => {
+    write_file("set.txt", " ┌┐└┘\n")
+    map = expect_fitted(
+      "--chars set.txt",
+      "^[01;34m┌^[34m^[5m┐\r\n└┘^[m",
+      "^[01;34m┌^[34m^[5m┐\r\n└┘^[m",
+    )
+    expect map.contains("No compromises")
+  })
+}
+
+test "other colors are fitted, and all the codes rewritten" with scenarios {
+  with_tool(() => {
+    _ = expect_fitted(
+      "",
+      "^[38;2;255;128;0m┌─^[38;5;51m┐\n└^[1;32m─^[22m┘^[39m ok\n",
+      "^[0;33;40m┌─^[0;1;36;40m┐^[0m\n^[0;1;36;40m└^[0;1;32;40m─^[0;32;40m┘^[0m ok\n",
+    )
+  })
+}
+
+test "dim lines stay visible, and hidden text stays hidden" with scenarios {
+  with_tool(() => {
+    _ = expect_fitted(
+      "",
+      "^[38;5;235m╭─╮^[0m\n^[91;101mhid^[30;100mden^[0m\n",
+      "^[0;1;30;40m┌─┐^[0m\n^[0;31;41mhid^[0;1;30;40mden^[0m\n",
+    )
+  })
+}
+
+test "--raw writes codes too, and padding has its character's colors" with scenarios {
+  with_tool(() => {
+    _ = expect_fitted(
+      "--to ascii --raw",
+      "^[1;33;44;7m│猫^[27;5m│",
+      "^[0;34;43m|? ^[0;1;5;33;44m|^[0m",
+    )
+  })
+}
+
+test "--ice keeps bright backgrounds" with scenarios {
+  with_tool(() => {
+    map = expect_fitted(
+      "--ice",
+      "^[97;104mA^[0;5;41mB^[25mC^[0m\n",
+      "^[0;1;5;37;44mA^[0;5;37;41mB^[0;37;41mC^[0m\n",
+    )
+    expect map.contains("No compromises")
+  })
+}
+
+test "--no-color leaves out every code" with scenarios {
+  with_tool(() => {
+    _ = expect_fitted(
+      "--no-color",
+      "^[38;5;199m┏━^[44m┓\n┃e^[31m\u{301}┃\n┗━┛^[0m\n",
+      "╔═╗\n║é║\n╚═╝\n",
+    )
+    expect expect_fitted("--no-color", "^[104ma", "a") == run_command("", input: "a").stderr
+    _ = expect_fitted("--no-color --ice", "^[31ma", "a")
+  })
+}
+
+test "a bad code is refused with its place, even with --no-color" with scenarios {
+  with_tool(() => {
+    expect run_command(each("", "--no-color"), input: escaped("^[31m┌──┐\n^[32m│ ^[2C│\n"))
+      == refusal(
+        "row 2, column 3 has the control character U+001B, which doesn't begin a known color code"
+      )
+  })
+}
+
+test "--raw writes codes in the code page's bytes, as it does line endings" with scenarios {
+  with_tool(() => {
+    _ = expect_fitted("--to cp037 --raw --out nfo", "^[1m\n", "")
+    expect read_file_bytes("nfo") == [0x27, 0xba, 0xf1, 0x94, 0x25]
   })
 }
