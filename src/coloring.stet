@@ -1,15 +1,35 @@
 // The colors of each cell, as they were drawn and as the old screen will show them.
-import ./color { Look, ScreenLook }
+import ./color { Color, Look, ScreenLook }
 import ./color_code { Code }
 import ./colored { Colored }
+import ./fit
 import ./pen { Pen }
-import ./picture { Picture }
+import ./picture { Cell, Picture }
 
 pub data Paint { drawn: Look, fitted: ScreenLook }
 
 fn Paint.new(current: Pen, has_ice: Bool) -> Paint {
   drawn = current.look(has_ice)
   Paint { drawn, fitted: drawn.fit(has_ice) }
+}
+
+pub data Change { from: Color, to: Color }
+
+// Returns each change to a character's colors once, with its foreground's first.
+pub fn Paint.changes(self, cell: Cell) -> List<Change> {
+  if cell.is_empty() { return [] }
+
+  front = Change { from: @drawn.foreground, to: color.screen_colors[@fitted.foreground] }
+  back = Change { from: @drawn.background, to: color.screen_colors[@fitted.background] }
+  var changes = List<Change>()
+  if front.from != front.to and not is_space(cell) { changes.push(front) }
+  if back.from != back.to { changes.push_unique(back) }
+  changes
+}
+
+// A space that carries an accent doesn't count, since its foreground shows.
+pub fn is_space(cell: Cell) -> Bool {
+  cell.all(char => char is ' ' | '\t' or fit.is_invisible(char))
 }
 
 // A column that a wide character or a tab covers has that character's paint.

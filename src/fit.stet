@@ -151,7 +151,7 @@ fn takes_same_columns(one: Cell, other: Cell) -> Bool {
   one == other or (one.has('\t') == other.has('\t') and width(one) == width(other))
 }
 
-fn is_invisible(char: Char) -> Bool {
+pub fn is_invisible(char: Char) -> Bool {
   unicode.is_default_ignorable(char) and unicode.char_width(char) == 0
 }
 

@@ -1,5 +1,5 @@
-// boxfit [--to CODE_PAGE | --chars FILE] [--raw] [--ice] [--no-color] [--out FILE] [--map FILE]
-// [ART]
+// boxfit [--to CODE_PAGE | --chars FILE] [--raw] [--ice] [--no-color]
+//        [--out FILE] [--map FILE] [ART]
 import cli
 import io
 import system
@@ -151,7 +151,7 @@ fn run(options: Options) {
   fitted = fit.fit(art.picture, screen, known)
   colors = Coloring(art, options.ice)
   compromises =
-    report.write(Comparison { art: art.picture, fitted, target: screen, glossary: known })
+    report.write(Comparison { art: art.picture, fitted, colors, target: screen, glossary: known })
   write(
     options.out_file(),
     encode(colors.apply(art, fitted), if options.raw { page } else { none }),

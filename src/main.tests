@@ -100,31 +100,34 @@ test "colored art that fits comes back byte for byte" with scenarios {
 
 test "other colors are fitted, and all the codes rewritten" with scenarios {
   with_tool(() => {
-    _ = expect_fitted(
+    map = expect_fitted(
       "",
       "^[38;2;255;128;0m┌─^[38;5;51m┐\n└^[1;32m─^[22m┘^[39m ok\n",
       "^[0;33;40m┌─^[0;1;36;40m┐^[0m\n^[0;1;36;40m└^[0;1;32;40m─^[0;32;40m┘^[0m ok\n",
     )
+    expect map.contains("#ff8000")
   })
 }
 
 test "dim lines stay visible, and hidden text stays hidden" with scenarios {
   with_tool(() => {
-    _ = expect_fitted(
+    map = expect_fitted(
       "",
       "^[38;5;235m╭─╮^[0m\n^[91;101mhid^[30;100mden^[0m\n",
       "^[0;1;30;40m┌─┐^[0m\n^[0;31;41mhid^[0;1;30;40mden^[0m\n",
     )
+    expect map.contains("#262626")
   })
 }
 
 test "--raw writes codes too, and padding has its character's colors" with scenarios {
   with_tool(() => {
-    _ = expect_fitted(
+    map = expect_fitted(
       "--to ascii --raw",
       "^[1;33;44;7m│猫^[27;5m│",
       "^[0;34;43m|? ^[0;1;5;33;44m|^[0m",
     )
+    expect map.contains("#ffff55")
   })
 }
 

@@ -1,4 +1,6 @@
 // Finds the compromises by comparing two pictures, so it takes nothing on trust from the search.
+import ./color
+import ./coloring { Change, Coloring }
 import ./figure
 import ./glossary { Glossary }
 import ./lookalike
@@ -15,6 +17,7 @@ pub table Mark | symbol: Char | meaning: Str {
   weight       | 'w'          | "a line changed weight"
   style        | 's'          | "the same lines in another style"
   lookalike    | '~'          | "replaced by a lookalike"
+  recolored    | 'c'          | "a color changed"
   kept         | '.'          | "unchanged"
   blank        | ' '          | "blank"
 }
@@ -24,6 +27,7 @@ pub fn Mark.is_compromise(self) -> Bool { self is not :kept and self is not :bla
 pub data Comparison {
   art: read Picture,
   fitted: read Picture,
+  colors: read Coloring,
   target: read Target,
   glossary: read Glossary,
 }
@@ -55,12 +59,26 @@ pub fn Comparison.marks(self) -> List<List<Mark>> {
 }
 
 // A name that isn't understood is always flagged, and nothing else is. A character is shown as
-// unchanged exactly when it is, and has neither that flag nor a break.
+// unchanged exactly when it and its colors are, and it has neither that flag nor a break. It's
+// shown as recolored exactly when its colors are all that's wrong.
 spec fn Comparison.is_truthful(self, mark: Mark, row: Int, column: Int) -> Bool {
   char = @art.first_char(row, column) else return mark is :blank
   is_unchanged = @fitted.rows.get(row)?.cells.get(column) == @art.rows[row].cells[column]
+  is_intact = is_unchanged and mark is not :unreadable | :broken
   (mark is :unreadable) == (@glossary.reading(char) is :unreadable)
-    and (mark is :kept | :blank) == (is_unchanged and mark is not :unreadable | :broken)
+    and (mark is :kept | :blank) == (is_intact and @keeps_colors(row, column))
+    and (mark is :recolored) == (is_intact and not @keeps_colors(row, column))
+}
+
+spec fn Comparison.keeps_colors(self, row: Int, column: Int) -> Bool {
+  paint = @colors.rows.get(row)?.get(column) else return false
+  paint.drawn.background == color.screen_colors[paint.fitted.background]
+    and (paint.drawn.foreground == color.screen_colors[paint.fitted.foreground]
+      or coloring.is_space(@art.rows[row].cells[column]))
+}
+
+pub fn Comparison.color_changes(self, place: Place) -> List<Change> {
+  @colors.rows[place.row][place.column].changes(@art.cell(place))
 }
 
 fn Comparison.row_marks(self, row: Int) -> List<Mark> {
@@ -112,6 +130,7 @@ fn Comparison.mark(self, place: Place) -> Mark {
   after = @fitted.cell(place)
   match reading {
     :unreadable => :unreadable
+    _ if before == after and not @color_changes(place).is_empty() => :recolored
     _ if before == after => if original is ' ' | '\t' { :blank } else { :kept }
     :lines(lines) => line_mark(lines, after, @glossary)
     :not_box_drawing => if before.has(after[0]) or lookalike.find(before, @target) == after[0] {

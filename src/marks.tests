@@ -1,8 +1,18 @@
-import ./samples { fitted, glossary_for, only, page }
+import ./colored { Colored }
+import ./samples { escaped, fitted, glossary_for, only, page }
 
 fn compare(art: Str, output: Str, screen: Target) -> Text {
-  (before, after, known) = (Picture.parse(art), Picture.parse(output), glossary_for(art, screen))
-  comparison = Comparison { art: before, fitted: after, target: screen, glossary: known }
+  (before, after, known) =
+    (Colored.parse(escaped(art)), Picture.parse(output), glossary_for(art, screen))
+  colors = Coloring(before, has_ice: false)
+  comparison = Comparison {
+    art: before.picture,
+    fitted: after,
+    colors,
+    target: screen,
+    glossary: known,
+  }
+
   comparison.marks().map(row => Text.from_chars(row.map(mark => mark.symbol))).join("\n")
 }
 
@@ -43,4 +53,13 @@ test "a tab that the set lacks becomes spaces" {
 
 test "a character that only lost an invisible one isn't marked as missing" {
   expect marked("猫\u{200b}a\u{200b}", only("猫a?")) == "~ ~"
+}
+
+test "a changed color is marked only where nothing else is wrong" {
+  expect compare("^[101ma 猫★╳──^[0ma", "a 猫*╳─ a", only("a猫*╳─")) == "ccc ~?!!."
+}
+
+test "a space's or a tab's foreground doesn't count, but an accent's does" {
+  text = "a \t \u{301}"
+  expect compare("^[38;5;51m{text}", text, only(text)) == "c       c"
 }

@@ -1,5 +1,6 @@
 // Writes the map of compromises.
 import unicode
+import ./coloring { Change }
 import ./figure
 import ./marks { Comparison, Mark }
 import ./picture { Cell, Place }
@@ -23,6 +24,7 @@ pub fn write(comparison: Comparison) -> Text {
   text.add(section("Names not understood", unreadable_names(comparison, grid)))
   text.add(section("Substitutes", substitutes(comparison, grid)))
   text.add(section("Dropped before the first column", dropped))
+  text.add(section("Colors", color_changes(comparison, grid)))
   text
 }
 
@@ -112,4 +114,13 @@ fn dropped_leads(comparison: Comparison) -> Table {
   }
 
   rows
+}
+
+fn color_changes(comparison: Comparison, grid: [List<Mark>]) -> Table {
+  var counts = Map<Change, Int>()
+  for place in places_where(grid, mark => mark.is_compromise()) {
+    for change in comparison.color_changes(place) { counts.increment(change) }
+  }
+
+  counts.map((change, count) => ["{change.from}", "->", "{change.to}", cells(count)])
 }

@@ -1,13 +1,15 @@
+import ./colored { Colored }
+import ./coloring { Coloring }
 import ./fit
 import ./glossary
-import ./picture { Picture }
-import ./samples { Oddity, glossary_for, only }
+import ./samples { Oddity, escaped, glossary_for, only }
 
 fn map_of(text: Str, set: Str) -> Text {
-  (art, screen) = (Picture.parse(text), only(set))
+  (art, screen) = (Colored.parse(escaped(text)), only(set))
   known = glossary_for(text, screen)
-  fitted = fit.fit(art, screen, known)
-  write(Comparison { art, fitted, target: screen, glossary: known })
+  fitted = fit.fit(art.picture, screen, known)
+  colors = Coloring(art, has_ice: false)
+  write(Comparison { art: art.picture, fitted, colors, target: screen, glossary: known })
 }
 
 test "art that fits has no compromises" { expect map_of("─ │", "─│") == ". .\n\nNo compromises.\n" }
@@ -69,4 +71,27 @@ test "the map owns up to every character that's lost" (art: List<Oddity>, set: L
   for char in text.chars {
     expect (output + map).contains("{char}") or map.contains(glossary.code_point(char))
   }
+}
+
+test "the last list has each change of color once, and counts each character once" {
+  art = "\u{feff}^[38;5;51m ^[38;2;255;128;0;101m猫★^[91ma\n^[0;38;2;255;128;0ma"
+  expect map_of(art, "a猫*") == """
+     c ~c
+    c
+
+    Key:
+    ~  1 cell   replaced by a lookalike
+    c  3 cells  a color changed
+
+    Substitutes:
+    ★  ->  *  1 cell  U+2605 BLACK STAR
+
+    Dropped before the first column:
+    row 1  U+FEFF ZERO WIDTH NO-BREAK SPACE
+
+    Colors:
+    #ff8000  ->  #aa5500  3 cells
+    #ff5555  ->  #aa0000  3 cells
+
+    """
 }
