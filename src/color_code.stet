@@ -17,6 +17,8 @@ pub fn Code.is_known(self) -> Bool {
 
 // Returns a code that gives this look, whatever came before it.
 pub fn Code.showing(look: ScreenLook, at: Int) -> Code {
+  claim result.suits_screen()
+
   var numbers: List<u8> = [0]
   if look != color.plain {
     if look.foreground >= 8 { numbers.push(1) }
@@ -31,8 +33,14 @@ pub fn Code.showing(look: ScreenLook, at: Int) -> Code {
 
 // Returns the uncolored text and its codes. An escape that isn't a good code stays in the text.
 pub fn take_out(chars: [Char]) -> (List<Char>, List<Code>) {
+  claim woven(result.0, result.1) == chars
+  claim if not chars.has(escape) { result.1.is_empty() }
+
   var uncolored = List<Char>(), codes = List<Code>(), done = 0
   while done < chars.size {
+    invariant 0 <= done <= chars.size and woven(uncolored, codes) == chars[..done]
+    invariant every code in codes { 0 <= code.at <= uncolored.size }
+
     if leading_code(chars[done..], uncolored.size) is some(code) {
       done += code.written.size
       codes.push(code)
@@ -46,6 +54,13 @@ pub fn take_out(chars: [Char]) -> (List<Char>, List<Code>) {
 }
 
 fn leading_code(chars: [Char], at: Int) -> Code? {
+  claim if result is some(code) {
+    code.at == at
+      and code.written.size <= chars.size
+      and code.written == chars[..code.written.size]
+      and chars[0] == escape
+  }
+
   if chars.get(0) != escape or chars.get(1) != '[' { return none }
 
   var numbers = List<u8>(), number: u8 = 0
@@ -68,8 +83,13 @@ fn leading_code(chars: [Char], at: Int) -> Code? {
 
 // The codes have to be in order.
 pub fn put_in(uncolored: [Char], codes: [Code]) -> List<Char> {
+  claim result == woven(uncolored, codes)
+
   var chars = List<Char>(), done = 0
-  for code in codes {
+  for count, code in codes {
+    invariant done == if count == 0 { 0 } else { codes[count - 1].at }
+    invariant 0 <= done <= uncolored.size and chars == woven(uncolored[..done], codes[..count])
+
     chars.extend(uncolored[done..code.at])
     chars.extend(code.written)
     done = code.at
@@ -77,4 +97,20 @@ pub fn put_in(uncolored: [Char], codes: [Code]) -> List<Char> {
 
   chars.extend(uncolored[done..])
   chars
+}
+
+// The rest is for the claims.
+
+// The uncolored text, whole and in order, with each code at its place.
+pub spec fn woven(uncolored: [Char], codes: [Code]) -> [Char] {
+  last = codes.last() else return uncolored
+  at = last.at.clamp(0, uncolored.size)
+  woven(uncolored[..at], codes[..codes.size - 1]) + last.written + uncolored[at..]
+}
+
+// The claims' own list, so that they don't share a slip in `is_known`.
+pub spec fn Code.suits_screen(self) -> Bool {
+  every number in @numbers {
+    number <= 1 or number == 5 or 30 <= number <= 37 or 40 <= number <= 47
+  }
 }

@@ -7,15 +7,32 @@ pub data Colored { picture: Picture, codes: List<Code> }
 
 // A bad code is left for `Picture.parse`, which refuses its ESC, and knows its row and column.
 pub fn Colored.parse(text: Str) -> Colored {
+  // Nothing is lost, added or moved.
+  claim if succeeds {
+    picture.codes(color_code.woven(result.picture.written(), result.codes)) == utf8_chars(text)
+  }
+
   (uncolored, codes) = color_code.take_out(text.char_list())
   Colored { picture: Picture.parse(Text.from_chars(uncolored)), codes }
 }
 
-pub fn Colored.chars(self) -> List<Char> { color_code.put_in(@picture.chars(), @codes) }
+pub fn Colored.chars(self) -> List<Char> {
+  claim result == color_code.woven(@picture.written(), @codes)
+
+  color_code.put_in(@picture.chars(), @codes)
+}
+
 pub fn Colored.text(self) -> Text { Text.from_chars(@chars()) }
 
 // Returns the codes as written, each at its old place among the fitted characters.
 pub fn Colored.carried_to(self, fitted: Picture) -> List<Code> {
+  claim result.size == @codes.size
+  claim every number, code in result {
+    code.written == @codes[number].written and code.numbers == @codes[number].numbers
+  }
+
+  claim if fitted == @picture { result == @codes }
+
   if @codes.is_empty() or fitted == @picture { return @codes }
 
   sizes = fitted_sizes(@picture, fitted)

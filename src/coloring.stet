@@ -1,16 +1,23 @@
 // The colors of each cell, as they were drawn and as the old screen will show them.
+import unicode
 import ./color { Color, Look, ScreenLook }
 import ./color_code { Code }
 import ./colored { Colored }
 import ./fit
+import ./glossary { Glossary }
 import ./pen { Pen }
 import ./picture { Cell, Picture }
+import ./target { Target }
 
 pub data Paint { drawn: Look, fitted: ScreenLook }
 
 fn Paint.new(current: Pen, has_ice: Bool) -> Paint {
   drawn = current.look(has_ice)
   Paint { drawn, fitted: drawn.fit(has_ice) }
+}
+
+spec fn Paint.stays_visible(self) -> Bool {
+  @drawn.foreground == @drawn.background or @fitted.foreground != @fitted.background
 }
 
 pub data Change { from: Color, to: Color }
@@ -36,6 +43,11 @@ pub fn is_space(cell: Cell) -> Bool {
 pub data Coloring { rows: List<List<Paint>> }
 
 pub fn Coloring.new(art: Colored, has_ice: Bool) -> Coloring {
+  // Nothing vanishes.
+  claim every row in result.rows {
+    every paint in row { paint.stays_visible() }
+  }
+
   var current = Pen(), paint = Paint(current, has_ice)
   var rows = List<List<Paint>>(), at = 0, applied = 0
   for row in art.picture.rows {
@@ -61,12 +73,22 @@ pub fn Coloring.new(art: Colored, has_ice: Bool) -> Coloring {
 
 // The art's own codes are kept if the screen knows them all, and otherwise all are rewritten.
 pub fn Coloring.apply(self, art: Colored, take fitted: Picture) -> Colored {
+  // Color never changes the drawing.
+  claim result.picture == old fitted
+
+  claim every code in result.codes { code.suits_screen() }
+  claim if old fitted == art.picture and every code in art.codes { code.suits_screen() } {
+    result == art
+  }
+
   is_known = art.codes.all(code => code.is_known())
   codes = if is_known { art.carried_to(fitted) } else { @rewritten_codes(fitted) }
   Colored { picture: fitted, codes }
 }
 
 fn Coloring.rewritten_codes(self, fitted: Picture) -> List<Code> {
+  claim every code in result { code.suits_screen() }
+
   var codes = List<Code>(), at = 0
   for number, row in fitted.rows {
     var previous = color.plain
@@ -83,4 +105,30 @@ fn Coloring.rewritten_codes(self, fitted: Picture) -> List<Code> {
   }
 
   codes
+}
+
+// Text whose characters and codes already fit comes back byte for byte.
+pub proof fn fitting_text_is_unchanged(
+  text: Str,
+  colors: Coloring,
+  target: Target,
+  glossary: Glossary,
+) {
+  claim if color_code.take_out(text.char_list()) returns parts
+      and fit.is_showable(parts.0, target)
+      and (every code in parts.1 { code.suits_screen() })
+      and Colored.parse(text) returns art
+      and colors.apply(art, fit.fit(art.picture, target, glossary)).text() returns output {
+    output == text
+  }
+
+  if color_code.take_out(text.char_list()) returns parts
+      and fit.is_showable(parts.0, target)
+      and Colored.parse(text) returns art
+      and colors.apply(art, fit.fit(art.picture, target, glossary)).text() returns output {
+    fit.same_codes(art.picture.written(), parts.0)
+    fit.showable_art_fits(art.picture, target)
+    unicode.utf8_round_trips_text(text)
+    unicode.utf8_round_trips_text(output)
+  }
 }

@@ -27,16 +27,16 @@ pub proof fn fitted_text_is_showable(art: Picture, target: Target, glossary: Glo
   }
 }
 
-spec fn is_showable(chars: [Char], target: Target) -> Bool {
+pub spec fn is_showable(chars: [Char], target: Target) -> Bool {
   every char in chars { target.chars.has(char) or char is '\r' | '\n' }
 }
 
-proof fn same_codes(first: [Char], second: [Char]) {
+pub proof fn same_codes(first: [Char], second: [Char]) {
   require picture.codes(first) == picture.codes(second)
   claim first == second
 }
 
-proof fn showable_art_fits(art: Picture, target: Target) {
+pub proof fn showable_art_fits(art: Picture, target: Target) {
   require is_showable(art.written(), target)
   require every row in art.rows { picture.is_one_line(row.body()) }
   claim fits(art, target)
