@@ -88,6 +88,8 @@ pub fn put_in(uncolored: [Char], codes: [Code]) -> List<Char> {
   var chars = List<Char>(), done = 0
   for count, code in codes {
     invariant done == if count == 0 { 0 } else { codes[count - 1].at }
+
+    // What's been written is the text up to the end of the last code.
     invariant 0 <= done <= uncolored.size and chars == woven(uncolored[..done], codes[..count])
 
     chars.extend(uncolored[done..code.at])
