@@ -12,14 +12,19 @@ pub fn Colored.parse(text: Str) -> Colored {
     picture.codes(color_code.woven(result.picture.written(), result.codes)) == utf8_chars(text)
   }
 
-  (uncolored, codes) = color_code.take_out(text.char_list())
+  // Uncolored art needn't be copied a character at a time.
+  chars = text.char_list()
+  if not chars.has(color_code.escape) { return Colored { picture: Picture.parse(text), codes: [] } }
+
+  (uncolored, codes) = color_code.take_out(chars)
   Colored { picture: Picture.parse(Text.from_chars(uncolored)), codes }
 }
 
 pub fn Colored.chars(self) -> List<Char> {
   claim result == color_code.woven(@picture.written(), @codes)
 
-  color_code.put_in(@picture.chars(), @codes)
+  uncolored = @picture.chars()
+  if @codes.is_empty() { uncolored } else { color_code.put_in(uncolored, @codes) }
 }
 
 pub fn Colored.text(self) -> Text { Text.from_chars(@chars()) }

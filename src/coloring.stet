@@ -6,7 +6,7 @@ import ./colored { Colored }
 import ./fit
 import ./glossary { Glossary }
 import ./pen { Pen }
-import ./picture { Cell, Picture }
+import ./picture { Picture }
 import ./target { Target }
 
 pub data Paint { drawn: Look, fitted: ScreenLook }
@@ -23,7 +23,7 @@ spec fn Paint.stays_visible(self) -> Bool {
 pub data Change { from: Color, to: Color }
 
 // Returns each change to a character's colors once, with its foreground's first.
-pub fn Paint.changes(self, cell: Cell) -> List<Change> {
+pub fn Paint.changes(self, cell: [Char]) -> List<Change> {
   if cell.is_empty() { return [] }
 
   front = Change { from: @drawn.foreground, to: color.screen_colors[@fitted.foreground] }
@@ -35,7 +35,7 @@ pub fn Paint.changes(self, cell: Cell) -> List<Change> {
 }
 
 // A space that carries an accent doesn't count, since its foreground shows.
-pub fn is_space(cell: Cell) -> Bool {
+pub fn is_space(cell: [Char]) -> Bool {
   cell.all(char => char is ' ' | '\t' or fit.is_invisible(char))
 }
 
@@ -49,6 +49,10 @@ pub fn Coloring.new(art: Colored, has_ice: Bool) -> Coloring {
   }
 
   var current = Pen(), paint = Paint(current, has_ice)
+  if art.codes.is_empty() {
+    return Coloring { rows: art.picture.rows.map(row => List.filled(row.cells.size, paint)) }
+  }
+
   var rows = List<List<Paint>>(), at = 0, applied = 0
   for row in art.picture.rows {
     var paints = List<Paint>()

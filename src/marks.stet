@@ -78,7 +78,8 @@ spec fn Comparison.keeps_colors(self, row: Int, column: Int) -> Bool {
 }
 
 pub fn Comparison.color_changes(self, place: Place) -> List<Change> {
-  @colors.rows[place.row][place.column].changes(@art.cell(place))
+  paint = @colors.rows[place.row][place.column]
+  paint.changes(@art.cell(place))
 }
 
 fn Comparison.row_marks(self, row: Int) -> List<Mark> {
