@@ -1,5 +1,5 @@
 import ./fit
-import ./samples { escaped, glossary_for, only }
+import ./samples { Oddity, escaped, glossary_for, only, write }
 
 fn fitted(text: Str, has_ice: Bool = false) -> Text {
   (art, screen) = (Colored.parse(escaped(text)), only("abc?\u{301}\u{feff}"))
@@ -26,4 +26,20 @@ test "a code inside a character applies from the next, and not to its padding" {
 
 test "with ice, a bright background is written as 5" {
   expect fitted("^[104ma^[5;44mb^[48;5;4mc", has_ice: true) == "^[0;5;37;44mab^[0;37;44mc^[0m"
+}
+
+test "codes never change the drawing, wherever they are" (
+  oddities: List<Oddity>,
+  set: List<Oddity>,
+  places: List<u8>,
+) {
+  (text, screen, code) = (write(oddities), only(write(set)), escaped(each("^[41m", "^[101m")))
+  var pieces = text.char_list().map(char => "{char}")
+  for place in places { pieces.insert(place % (pieces.size + 1), code) }
+
+  art = Colored.parse(pieces.join(""))
+  redrawn = fit.fit(art.picture, screen, glossary_for(text, screen))
+  var output = Coloring(art, has_ice: false).apply(art, redrawn).text()
+  for known in ["^[41m", "^[0;37;41m", "^[0m"] { output = output.replace(escaped(known), "") }
+  expect output == samples.fitted(text, screen)
 }
