@@ -1,6 +1,7 @@
 # boxfit
 Fits Unicode text art into an old character set. It chooses the substitutes together, so that the
-lines of each frame still join, and writes a map of what it had to change.
+lines of each frame still join, fits any colors to the old screen's sixteen, and writes a map of what it
+had to change.
 
 Build it with `stet build`, which needs Python 3.11 or later and a C compiler. That writes tmp/main,
 and the folder tmp/main.foreign, which has to stay beside it.
@@ -32,10 +33,32 @@ If the art's reader stops early, as `| head` may, the run ends there with 141 an
 | `w` | A line changed weight. |
 | `s` | The same lines are in another style, such as a square corner for a round one. |
 | `~` | It was replaced by a lookalike. |
+| `c` | A color changed, and nothing else. A space's or a tab's foreground doesn't count. |
 | `.` | It's unchanged. |
 
-Below the map are lists of the broken joins, the names that weren't understood, the substitutes, and
-anything with no width, such as a byte-order mark, that was dropped from the start of a row.
+Below the map are lists of the broken joins, the names that weren't understood, the substitutes,
+anything with no width, such as a byte-order mark, that was dropped from the start of a row, and the
+colors that changed, as in `#ff8000  ->  #aa5500  3 cells`.
+
+## Color
+The art may have ANSI color codes, such as `ESC[1;36m`, with these numbers. Any other number or escape
+is refused, with its row and column.
+
+| Numbers | Meaning |
+|-|-|
+| 0 | Plain: gray on black, with everything off. |
+| 30–37, 90–97, 39, `38;5;N`, `38;2;R;G;B` | The foreground. |
+| 40–47, 100–107, 49, `48;5;N`, `48;2;R;G;B` | The background. |
+| 1, 5, 7 | Brighten a foreground that's plain or set by 30–37 or 39, blink, and swap the two colors. |
+| 22, 25, 27 | Turn those off. |
+
+The old screen knows only 0, 1, 5, 30–37 and 40–47. If the art uses no others, its codes stay as they
+were written. Otherwise they're all rewritten, and each row starts and ends plain. A background becomes
+the nearest of the sixteen colors, and loses its brightness. A foreground that matched it still does,
+and any other becomes the nearest of the remaining fifteen, so nothing vanishes.
+
+`--ice` is for screens where 5 brightens the background and doesn't blink. It applies to reading and to
+writing, so backgrounds keep their brightness. `--no-color` gives the art and map of the uncolored art.
 
 ## How it works
 Python supplies the characters' names and the code pages, from a sandbox (src/python.py).
@@ -45,19 +68,24 @@ added or lost arms, and then changes of weight and style. That's a local search,
 set it can miss the best drawing. On a figure of thousands of junctions it can also run out of steps,
 and keeps the best drawing so far. src/marks.stet then compares the result with the original.
 
+src/colored.stet takes the color codes out before any of that, so the drawing never sees them.
+src/coloring.stet works out each cell's colors, and chooses the codes that go back in.
+
 ## What's proved
 These hold for every picture and set, whenever the program gives an answer. That it gives one, and
 refuses only bad input, is tested.
 
 | Proved | Where the proof stops, and tests take over |
 |-|-|
-| Reading the art into a grid of cells, and writing the grid as text, loses, adds and moves no character. | How many columns a wide character, an accent or a tab gets. |
+| Reading the art into a grid of cells and a list of color codes, and writing those as text, loses, adds and moves no character. | How many columns a wide character, an accent or a tab gets, and what counts as a code. |
 | The fitted grid has the same rows, cells and line endings. Each character keeps its width, or gets a substitute that's one column wide, with spaces in its other columns. | That a changed character doesn't run into its neighbor to make one emoji. Widths are those of Stet's unicode library. |
-| The fitted text has only the set's characters and line endings. Encoding it for `--raw` gives each character a byte that stands for it in Python's table. | Python's tables, and reading a `--chars` file. |
-| Text that already fits comes back byte for byte. When something else doesn't fit, a character that isn't a line is still kept if the set has it and any accents or invisible characters after it. So is a connected figure that's all in the set. | That a character is kept when only an invisible one after it has to go, and which substitute the rest gets. |
+| Before its color codes go in, the fitted text has only the set's characters and line endings. Encoding it for `--raw` gives each character a byte that stands for it in Python's table. | Python's tables, and reading a `--chars` file. |
+| Text whose characters and color codes already fit comes back byte for byte, without `--no-color`. When something else doesn't fit, a character that isn't a line is still kept if the set has it and any accents or invisible characters after it. So is a connected figure that's all in the set. | That a character is kept when only an invisible one after it has to go, and which substitute the rest gets. |
 | Where two arms met and no longer do, both cells are marked `!`, and no other cell is. Arms of different weights only meet if they were drawn so, or if one is a `+`. | Reading each character's arms from its name. |
 | Each name from Python that begins with BOX DRAWINGS is either read as lines or flagged. A cell is marked `?` exactly when it begins with a flagged character, and such a character counts as having no arms. | Which names are understood, that Python is asked about every character, and that a box-drawing character always begins its cell. |
-| A character that changed is never marked as unchanged or blank. One that didn't always is, unless it has a `!` or a `?`. | The choice among `x`, `a`, `w`, `s` and `~`. Listing what's dropped from the start of a row, which has no cell to mark. |
+| A character that changed, or whose color did, is never marked as unchanged or blank. Unless it has a `!` or a `?`, any other always is, and it's marked `c` exactly when only its color changed. | Which characters are spaces, whose foreground doesn't count. The choice among `x`, `a`, `w`, `s` and `~`. Listing what's dropped from the start of a row, which has no cell to mark. |
+| Adding color to the fitted picture only puts codes among its characters, and each code has only numbers that the screen knows. | Where the codes go, that they give each character its fitted colors, and turning a code's digits into numbers and back. |
+| A character whose two colors differed is given two that differ, and one whose colors matched, two that match. Each is the nearest that the rules allow, and the lower number wins a tie. | Reading each character's colors from the codes, and the values of the screen's and xterm's colors. |
 | Improving a figure ends, after a number of steps that grows no faster than the figure. | The time that a step takes, and the time of everything else. |
 | Neither the art nor the map is written until the system has said that it isn't going to a regular file that's an input. | That the system sees through links and redirections, and that the map doesn't overwrite the fitted art. Nothing guards against files being moved during a run. |
 
@@ -65,7 +93,9 @@ refuses only bad input, is tested.
 Besides the right-hand column above:
 - That the command hands each step's result to the next, and writing the marks out as the map, with
   its lists. test/tangle.py checks the built program's files, on a large random picture.
-- That time grows in proportion to the art, for long borders and long rows.
+- That time grows in proportion to the art, for long borders, long rows and many color codes.
+- `--no-color`, and the color rules as a whole. test/colors.py compares the art and the map with a plain
+  model, on random colored art, with and without `--ice`.
 - The arms of all 125 readable characters in the Box Drawing block, against test/arms.txt, which was
   written by eye.
 - The search's choices. No test breaks a line in cp437, cp850, cp864, KOI8-U or ASCII, or in a set
