@@ -9,15 +9,13 @@ import ./pen { Pen }
 import ./picture { Picture }
 import ./target { Target }
 
-pub data Paint { drawn: Look, fitted: ScreenLook }
+pub type Paint { pub readonly drawn: Look, pub readonly fitted: ScreenLook }
+  // Nothing vanishes.
+  claim @drawn.foreground == @drawn.background or @fitted.foreground != @fitted.background
 
 fn Paint.new(current: Pen, has_ice: Bool) -> Paint {
   drawn = current.look(has_ice)
   Paint { drawn, fitted: drawn.fit(has_ice) }
-}
-
-spec fn Paint.stays_visible(self) -> Bool {
-  @drawn.foreground == @drawn.background or @fitted.foreground != @fitted.background
 }
 
 pub data Change { from: Color, to: Color }
@@ -43,11 +41,6 @@ pub fn is_space(cell: [Char]) -> Bool {
 pub data Coloring { rows: List<List<Paint>> }
 
 pub fn Coloring.new(art: Colored, has_ice: Bool) -> Coloring {
-  // Nothing vanishes.
-  claim every row in result.rows {
-    every paint in row { paint.stays_visible() }
-  }
-
   var current = Pen(), paint = Paint(current, has_ice)
   if art.codes.is_empty() {
     return Coloring { rows: art.picture.rows.map(row => List.filled(row.cells.size, paint)) }
