@@ -1,9 +1,11 @@
 # Notes
 
 ## Open questions
-- **Which characters are spaces, whose foreground doesn't count on the map?** Taken as U+0020 and the
-  tab in the original, unless they carry an accent. So the foreground of a no-break space or a blank
-  Braille pattern counts, though nobody can see it.
+- **Should `--to pc --raw` write ○ ◙ ♪ ← as their bytes?** Taken as no, though the ticket asks it for all
+  32. Bytes 9, 10, 13 and 27 are the tab, LF, CR and ESC in the same file, so they'd move columns, add
+  rows or begin a code, against rules 1 and 2. With `--raw` these four get a substitute and a mark.
+- **Does the screen obey any other byte, and not show it?** Taken as no, so • ◘ → are written as bytes 7,
+  8 and 26. DOS's `TYPE` would take those for a beep, a backspace and the end of the file.
 
 ## Rules that must always hold
 1. My picture keeps exactly its rows and columns.
@@ -15,6 +17,7 @@
 7. Color never changes the drawing: with the codes taken out, I get exactly what my uncolored art gives,
    with the same breaks marked.
 8. Nothing vanishes: a character whose two colors differed still has two that differ.
+9. When one of the PC's 32 symbols is written with `--raw`, it gets the very byte that the PC has for it.
 
 ## Other rules
 - The default set is the IBM PC's code page 437. The user can name another, or list the characters.
@@ -39,8 +42,10 @@
 - The set has to include a space. What has no substitute becomes `?`, or a space if there's no `?`.
 - A lookalike isn't used where it would run into its neighbor, as ☝ would into a skin tone.
 - A negated sign, such as ≠, has no substitute.
-- A code page is as Python has it, so cp437 has no ☺ or ► among its control codes. List them in a
-  `--chars` file if the screen shows them.
+- A code page is as Python has it, so cp437 has no ☺ or ► among its control codes. The target `pc`, in
+  any mix of cases, is cp437 with those 32 symbols. They're text, and never lines.
+- Every target has the same table of lookalikes, so in `pc` ▶ becomes ► and ● becomes •, but ◆ is still `*`.
+- A control character in the art is refused with `pc` too, and isn't read as a symbol.
 - Two box-drawing characters joined if they had arms that faced each other, of any weights.
 - `-`, `=`, `|` and `+` are text in the original, and lines only as substitutes. `+` joins any weight.
 - Heavy lines become double where they can, so that they still stand out.
@@ -56,6 +61,8 @@
   padding. If the character only loses invisible parts, the code stays among the rest, after the first.
 - Invisible characters at the start of a row have no colors, so a rewritten code goes after them.
 - `--raw` writes codes in the code page's own bytes, as it does line endings. In EBCDIC they aren't ASCII.
+- The spaces, whose foreground doesn't count on the map, are U+0020 and the tab in the original, unless
+  they carry an accent. So the foreground of a no-break space or a blank Braille pattern counts.
 - A wide character or a tab gets its `c` in its first column, and counts as one cell under "Colors".
 - A change is a pair of colors, whether of a foreground or a background. A character with the same
   change in both counts once.
