@@ -1,4 +1,5 @@
 // An old encoding with one byte for each character, such as cp437.
+import ./pc
 import ./python { Python }
 
 pub type CodePage { bytes: Map<Char, u8> }
@@ -25,6 +26,16 @@ pub fn CodePage.named(name: Str) -> CodePage? {
 
     // A few code pages have a character twice, and the first is the usual one.
     if assigned is some(char) and not bytes.has(char) { bytes[char] = u8(byte) }
+  }
+
+  CodePage { bytes }
+}
+
+// Adds each of the PC's symbols whose byte is free to stand for it.
+pub fn CodePage.with_pc_symbols(self) -> CodePage {
+  var bytes = @bytes
+  for (symbol, byte) in pc.symbols {
+    if not pc.is_obeyed(byte) { bytes[symbol] = byte }
   }
 
   CodePage { bytes }

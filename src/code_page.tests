@@ -25,3 +25,22 @@ test "only an encoding with one byte for each character is a code page" {
   )
   expect CodePage.named(name) is none
 }
+
+fn pc_encoded(text: Str) -> List<u8>? {
+  (try CodePage.named("cp437")).with_pc_symbols().encode(text.char_list())
+}
+
+test "the PC's symbols are encoded as its bytes, beside cp437's own" {
+  expect pc_encoded("☺☻♥♦♣♠•◘♂♀♫☼") == [1, 2, 3, 4, 5, 6, 7, 8, 11, 12, 14, 15]
+  expect pc_encoded("►◄↕‼¶§▬↨↑↓→") == [16, 17, 18, 19, 20, 21, 22, 23, 24, 25, 26]
+  expect pc_encoded("∟↔▲▼⌂") == [28, 29, 30, 31, 127]
+  expect pc_encoded("╔é\t\u{1b}\r\n") == [0xc9, 0x82, 9, 27, 13, 10]
+}
+
+test "no symbol is encoded as a tab, a line ending or an escape" {
+  expect pc_encoded(each("○", "◙", "♪", "←")) is none
+}
+
+test "cp437 itself has none of the PC's symbols" {
+  for (symbol, _) in pc.symbols { expect encoded("cp437", "{symbol}") is none }
+}
