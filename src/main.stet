@@ -10,13 +10,14 @@ import ./coloring { Coloring }
 import ./fit
 import ./glossary { Glossary }
 import ./marks { Comparison }
+import ./pc
 import ./report
 import ./target { Target }
 
 // Fits Unicode text art into an old character set, keeping its lines joined.
 data Options {
   art: cli.FileOrDash?,  // the art, in UTF-8 (default: standard input)
-  to: Text?,             // fit to a code page, such as cp850, koi8-r or ascii (default: cp437)
+  to: Text?,             // cp437 (default), pc (cp437 with ☺ ♥ ►), cp850, koi8-r, ascii, etc.
   chars: cli.File?,      // fit to the characters in a UTF-8 file instead
   raw: Bool,             // write the code page's own bytes, and not UTF-8
   ice: Bool,             // the color code 5 brightens the background, and doesn't blink
@@ -64,9 +65,20 @@ fn read_target(options: Options) -> (Target, CodePage?) {
   }
 
   name = options.to else default_code_page
+  if name.equals_no_case_ascii("pc") { return pc_target(options.raw) }
+
   page =
     CodePage.named(name) else fail Failure.bad_input("\"{name}\" isn't a single-byte code page")
   (target_of(page.chars()), page)
+}
+
+// UTF-8 can write all the symbols, but a raw file only those that have a byte to themselves.
+fn pc_target(is_raw: Bool) -> (Target, CodePage?) {
+  cp437 = CodePage.named("cp437") else panic("Python has cp437")
+  page = cp437.with_pc_symbols()
+  var chars = page.chars()
+  if not is_raw { chars.extend(pc.symbols.map(((symbol, _)) => symbol)) }
+  (target_of(chars), page)
 }
 
 fn target_of(chars: [Char]) -> Target {

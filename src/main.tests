@@ -169,3 +169,74 @@ test "--raw writes codes in the code page's bytes, as it does line endings" with
     expect read_file_bytes("nfo") == [0x27, 0xba, 0xf1, 0x94, 0x25]
   })
 }
+
+test "pc keeps the symbols that cp437 replaces" with scenarios {
+  with_tool(() => {
+    _ = expect_fitted(
+      "--to pc",
+      "╭──────────────╮\n│ ► code ♥ ☺ ★ │\n╰──────────────╯\n",
+      "┌──────────────┐\n│ ► code ♥ ☺ * │\n└──────────────┘\n",
+    )
+    _ = expect_fitted(each("", "--to cp437"), "► code ♥ ☺\n", "> code * ?\n")
+  })
+}
+
+test "pc, in either case, has all 32 symbols and marks them as unchanged" with scenarios {
+  with_tool(() => {
+    art = "☺☻♥♦♣♠•◘○◙♂♀♪♫☼\r\n►◄↕‼¶§▬↨↑↓→←∟↔▲▼⌂ é░╬\r\n"
+    expect expect_fitted("--to {each("pc", "PC", "Pc")}", art, art)
+      == "...............\n................. ...\n\nNo compromises.\n"
+  })
+}
+
+test "--raw writes the symbols as their bytes, with their colors" with scenarios {
+  with_tool(() => {
+    map = expect_fitted(
+      "--to pc --raw",
+      "☺☻♥♦♣♠ hi\n►◄↕‼¶§▬↨↑↓∟↔▲▼⌂\n",
+      "\u{1}\u{2}\u{3}\u{4}\u{5}\u{6} hi\n"
+        + "\u{10}\u{11}\u{12}\u{13}\u{14}\u{15}\u{16}\u{17}\u{18}\u{19}"
+        + "\u{1c}\u{1d}\u{1e}\u{1f}\u{7f}\n",
+    )
+    expect map.contains("No compromises")
+    _ = expect_fitted("--to pc --raw", "^[91m♥^[0m ▶ go\n", "^[0;1;31;40m\u{3}^[0m \u{10} go\n")
+  })
+}
+
+test "--raw replaces a symbol whose byte would move a column, end a row or begin a code"
+    with scenarios {
+  with_tool(() => {
+    art = "○a\tb◙c♪\n←[31m^[1m→\r\n"
+    _ = expect_fitted("--to pc", art, art)
+    map = expect_fitted("--to pc --raw --out nfo", art, "")
+    expect read_file_bytes("nfo") == concat([[0xf8], "a\tb?c?\n\u{11}[31m\u{1b}[1m\u{1a}\r\n"])
+    expect map.starts_with("~.      .x.x\n~.....\n\n")
+  })
+}
+
+test "the symbols serve as lookalikes" with scenarios {
+  with_tool(() => {
+    map = expect_fitted("--to pc", "▶ play ◀ ™\n", "► play ◄ ?\n")
+    expect map.starts_with("~ .... ~ x\n") and map.contains("lookalike")
+  })
+}
+
+test "no symbol is a line, or stands in for one" with scenarios {
+  with_tool(() => {
+    expect expect_fitted("--to pc", "━━▬━━\n", "══▬══\n").starts_with("ww.ww\n")
+    expect expect_fitted("--to pc", "┃ ┃\n∟━┛\n", "║ ║\n∟═╝\n").starts_with("w w\n.ww\n")
+  })
+}
+
+test "a control character isn't read as a symbol" with scenarios {
+  with_tool(() => {
+    expect run_command(each("--to pc", "--to pc --raw"), input: "☺ ok\nab\u{1}\n")
+      == refusal("row 2, column 3 has the control character U+0001")
+  })
+}
+
+test "the help tells of pc" with scenarios {
+  with_tool(() => {
+    expect run_command("--help").stdout.contains("pc (cp437 with ☺ ♥ ►)")
+  })
+}
