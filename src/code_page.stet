@@ -33,6 +33,20 @@ pub fn CodePage.named(name: Str) -> CodePage? {
 
 // Adds each of the PC's symbols whose byte is free to stand for it.
 pub fn CodePage.with_pc_symbols(self) -> CodePage {
+  // A symbol gets the very byte that's listed for it, and every other character is left as it was.
+  claim every char: Char {
+    if pc.listed_byte(char) is some(byte) and byte is not 9 | 10 | 13 | 27 {
+      result.bytes.get(char) == byte
+    } else {
+      result.bytes.get(char) == @bytes.get(char)
+    }
+  }
+
+  // Nothing new is written as a tab, a line ending or the start of a code.
+  claim every char, byte in result.bytes {
+    if byte is '\t' | '\n' | '\r' | 0x1b { @bytes.get(char) == byte }
+  }
+
   var bytes = @bytes
   for (symbol, byte) in pc.symbols {
     if not pc.is_obeyed(byte) { bytes[symbol] = byte }

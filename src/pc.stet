@@ -12,3 +12,42 @@ fn numbered(run: Str, first: Int) -> List<(Char, u8)> {
 // The art's own tabs, line endings and color codes need these bytes. A symbol that was written as
 // one of them would move a column, add a row or begin a code.
 pub fn is_obeyed(byte: u8) -> Bool { byte is '\t' | '\n' | '\r' | 0x1b }
+
+// The claims' own list, so that they don't share a slip in `symbols`.
+pub spec fn listed_byte(char: Char) -> u8? {
+  match char {
+    '☺' => 1
+    '☻' => 2
+    '♥' => 3
+    '♦' => 4
+    '♣' => 5
+    '♠' => 6
+    '•' => 7
+    '◘' => 8
+    '○' => 9
+    '◙' => 10
+    '♂' => 11
+    '♀' => 12
+    '♪' => 13
+    '♫' => 14
+    '☼' => 15
+    '►' => 16
+    '◄' => 17
+    '↕' => 18
+    '‼' => 19
+    '¶' => 20
+    '§' => 21
+    '▬' => 22
+    '↨' => 23
+    '↑' => 24
+    '↓' => 25
+    '→' => 26
+    '←' => 27
+    '∟' => 28
+    '↔' => 29
+    '▲' => 30
+    '▼' => 31
+    '⌂' => 127
+    else => none
+  }
+}
