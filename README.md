@@ -8,6 +8,7 @@ and the folder tmp/main.foreign, which has to stay beside it.
 
     tmp/main examples/release.txt                     # cp437, with the map on standard error
     tmp/main examples/release.txt --to cp850          # any single-byte code page that Python knows
+    tmp/main examples/release.txt --to pc             # cp437 with a PC's smileys, hearts and arrows
     tmp/main examples/release.txt --raw --out tmp/release.nfo --map tmp/release.map
     tmp/main examples/release.txt --chars examples/teletype.txt   # just the characters in a file
 
@@ -39,6 +40,22 @@ If the art's reader stops early, as `| head` may, the run ends there with 141 an
 Below the map are lists of the broken joins, the names that weren't understood, the substitutes,
 anything with no width, such as a byte-order mark, that was dropped from the start of a row, and the
 colors that changed, as in `#ff8000  ->  #aa5500  3 cells`.
+
+## The PC's symbols
+`--to pc`, in upper or lower case, is cp437 with the 32 symbols that a real PC shows for its control codes.
+
+| Bytes | Symbols |
+|-|-|
+| 1–15 | ☺ ☻ ♥ ♦ ♣ ♠ • ◘ ○ ◙ ♂ ♀ ♪ ♫ ☼ |
+| 16–31 | ► ◄ ↕ ‼ ¶ § ▬ ↨ ↑ ↓ → ← ∟ ↔ ▲ ▼ |
+| 127 | ⌂ |
+
+They're kept like any other text, and serve as lookalikes, as ► does for ▶. None of them is a line. The
+art is still UTF-8, so a control character in it is still refused.
+
+`--raw` writes each as its byte, except ○ ◙ ♪ ←. Their bytes are the tab, LF, CR and ESC, which would
+spoil the picture, so with `--raw` they become ° ? ? ◄ and are marked on the map. • ◘ → are written as
+7, 8 and 26, which DOS's `TYPE` takes for a beep, a backspace and the end of the file.
 
 ## Color
 The art may have ANSI color codes, such as `ESC[1;36m`, with these numbers. Any other number or escape
@@ -79,7 +96,8 @@ refuses only bad input, is tested.
 |-|-|
 | Reading the art into a grid of cells and a list of color codes, and writing those as text, loses, adds and moves no character. | How many columns a wide character, an accent or a tab gets, and what counts as a code. |
 | The fitted grid has the same rows, cells and line endings. Each character keeps its width, or gets a substitute that's one column wide, with spaces in its other columns. | That a changed character doesn't run into its neighbor to make one emoji. Widths are those of Stet's unicode library. |
-| Before its color codes go in, the fitted text has only the set's characters and line endings. Encoding it for `--raw` gives each character a byte that stands for it in Python's table. | Python's tables, and reading a `--chars` file. |
+| Before its color codes go in, the fitted text has only the set's characters and line endings. Encoding it for `--raw` gives each character a byte that stands for it in Python's table, unless it's one of the PC's symbols. | Python's tables, and reading a `--chars` file. |
+| Adding the PC's symbols to a code page gives 28 of them the very bytes listed above, and changes nothing else. None is given the byte of a tab, LF, CR or ESC. | That `pc` and no other target adds them, and that without `--raw` it keeps all 32. |
 | Text whose characters and color codes already fit comes back byte for byte, without `--no-color`. When something else doesn't fit, a character that isn't a line is still kept if the set has it and any accents or invisible characters after it. So is a connected figure that's all in the set. | That a character is kept when only an invisible one after it has to go, and which substitute the rest gets. |
 | Where two arms met and no longer do, both cells are marked `!`, and no other cell is. Arms of different weights only meet if they were drawn so, or if one is a `+`. | Reading each character's arms from its name. |
 | Each name from Python that begins with BOX DRAWINGS is either read as lines or flagged. A cell is marked `?` exactly when it begins with a flagged character, and such a character counts as having no arms. | Which names are understood, that Python is asked about every character, and that a box-drawing character always begins its cell. |
@@ -96,6 +114,8 @@ Besides the right-hand column above:
 - That time grows in proportion to the art, for long borders, long rows and many color codes.
 - `--no-color`, and the color rules as a whole. test/colors.py compares the art and the map with a plain
   model, on random colored art, with and without `--ice`.
+- `pc` as a whole. test/pc.py reads a raw file of random colored art as the screen would, and compares
+  the art and the map with those for a `--chars` list of the same characters.
 - The arms of all 125 readable characters in the Box Drawing block, against test/arms.txt, which was
   written by eye.
 - The search's choices. No test breaks a line in cp437, cp850, cp864, KOI8-U or ASCII, or in a set
