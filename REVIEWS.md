@@ -1,0 +1,49 @@
+# Reviews
+
+## 2027-01-08, at 3bc3893
+Two bugs, both small. Nothing that I tried moved a column, left a break unmarked or caused a panic.
+
+### Bugs, worst first
+**1. A visible character that Unicode joins to the one before it is erased, and its column isn't marked.**
+- Input: `printf '(ﾟoﾟ)\n' | tmp/main`. The eyes are U+FF9F, which is common in text faces and sparkles.
+- Right answer: `(?o?)`, with the map `.x.x.`, or a lookalike marked `~` in those columns. NOTES.md says
+  that what has no substitute becomes `?`, and `ﾟ` alone on a row does. It isn't an accent as NOTES.md has
+  them, since an accent takes no column and the program gives this one.
+- What it did: `( o )`, with the map `~ ~ .`. The eyes are gone, and the map is blank under them. The `(`
+  and the `o`, which didn't change, are "replaced by a lookalike". Only the list of substitutes shows the
+  loss, as `(ﾟ  ->  (`.
+- Likewise, `│ﾟ･✧│` gives `│ ?*│` and `s x~.`, which calls the loss "the same lines in another style", and
+  `a 🏽 b` loses its swatch with no `?` or `x`. With a `--chars` file of ` ?･ﾟ`, `･ESC[91mﾟESC[0m` loses its
+  red, and the map says "No compromises".
+
+**2. The refusal to overwrite an input is itself written into that input.**
+- Input: `printf '┏━┓\n┗━┛\n' > a`, and then `tmp/main a 2<> a`, or the likelier `tmp/main a >> a 2>&1`.
+- Right answer: exit 2, with `a` as it was. Rule 6 of NOTES.md says that input files are never overwritten,
+  "whether I name them or redirect them", and neither redirection changes the file by itself.
+- What it did: exit 2. The first run left `a` holding only "boxfit: an output would overwrite an input".
+  The second, like `2>> a`, added that line to the art. test/files.py leaves such lines out when it compares.
+
+### For the owner to decide
+The first five are gaps that README.md or NOTES.md names.
+- **`--to pc --raw` writes → as byte 26, marked unchanged.** A viewer that stops there, as DOS's `TYPE`
+  does, would hide the rest of the notes. • and its lookalike ● both become byte 7, the beep.
+- **`--to pc --raw` turns `○◙♪←` into `°??◄`.** They're marked, but the ticket lists bytes for all four.
+- **An unusual set can get a break that was avoidable, even in the smallest frame.** `┌┐` over `└┘`, with
+  the set ` ╧┤╪╗╢`, gives `╪╗` over `╧╢`, marked `!`. `╪╪` over `╧╧` would join.
+- **A large set with no crossings is slow on a dense grid.** With the Box Drawing block less its four-armed
+  characters, rows of `┣━╋━╋…┫`, 80 wide, took 1.7 s for 25 and 42 s for 1,000. `pc` took 0.2 s for 1,000.
+- **A DOS end-of-file mark gets the whole art refused,** even as the last byte of art that fits.
+- **A file that's read through a pipe isn't protected.** `cat a | tmp/main --map a` replaces the art with
+  its map, and exits 0. The program can't see that, but rule 6 could be read as promising it.
+- **`--chars /dev/stdin` with no art named takes the art to be empty,** so `--out` is emptied, with exit 0.
+
+### What else I tried, and found right
+- 400 random colored tangles, in six targets and random sets, against a checker of my own: the grid, the
+  set, the `!` marks, each cell's colors with and without `--ice`, and the output fed back in.
+- 800 colored pictures of tabs, joiners, prefixes, accents and emoji. Fed back in, each came out the same,
+  with the original's row widths. I also compared 30 odd strings' widths with the C library's.
+- Every codec that Python has, with `--raw`, and the bytes of all 32 of the PC's symbols.
+- Outputs that reach the input by a link or a redirection, one file for both outputs, a full disk, a
+  missing folder, closed streams, and art that's cut short inside a character.
+- Every character from U+00A0 up in one file, 200,000 true-color cells, a million rows, and long runs of
+  flags, accents and tabs. Each took under 3 s.
