@@ -89,8 +89,15 @@ src/colored.stet takes the color codes out before any of that, so the drawing ne
 src/coloring.stet works out each cell's colors, and chooses the codes that go back in.
 
 ## What's proved
-These hold for every picture and set, whenever the program gives an answer. That it gives one, and
-refuses only bad input, is tested.
+These hold for every picture and set, whenever the program gives an answer. Several of them share three
+gaps, where there are only tests:
+- **What's refused.** That good art gets an answer is tested, and so is refusing control characters and
+  unknown codes. A code page includes its control characters, so the rules below wouldn't keep those out.
+- **What counts as one character.** It includes whatever Unicode joins to it, such as an accent or a skin
+  tone, and has one mark, in its first column. So `(ﾟ` is one character, and can lose its `ﾟ` with no
+  mark in that column.
+- **Which colors the codes stand for.** The rules on color are about the colors that the program reads
+  and chooses. That it reads them rightly, and writes codes that show the chosen ones, is tested.
 
 | Proved | Where the proof stops, and tests take over |
 |-|-|
@@ -98,14 +105,14 @@ refuses only bad input, is tested.
 | The fitted grid has the same rows, cells and line endings. Each character keeps its width, or gets a substitute that's one column wide, with spaces in its other columns. | That a changed character doesn't run into its neighbor to make one emoji. Widths are those of Stet's unicode library. |
 | Before its color codes go in, the fitted text has only the set's characters and line endings. Encoding it for `--raw` gives each character a byte that stands for it in Python's table, unless it's one of the PC's symbols. | Python's tables, and reading a `--chars` file. |
 | Adding the PC's symbols to a code page gives 28 of them the very bytes listed above, and changes nothing else. None is given the byte of a tab, LF, CR or ESC. | That `pc` and no other target adds them, and that without `--raw` it keeps all 32. |
-| Text whose characters and color codes already fit comes back byte for byte, without `--no-color`. When something else doesn't fit, a character that isn't a line is still kept if the set has it and any accents or invisible characters after it. So is a connected figure that's all in the set. | That a character is kept when only an invisible one after it has to go, and which substitute the rest gets. |
-| Where two arms met and no longer do, both cells are marked `!`, and no other cell is. Arms of different weights only meet if they were drawn so, or if one is a `+`. | Reading each character's arms from its name. |
+| Art whose characters and color codes already fit comes back byte for byte, unless you ask for `--raw` or `--no-color`. In any other art, a character that isn't a line is kept if the set has all of it, including any accents or invisible characters after it. So is a connected figure that's all in the set. | That a character is kept when only an invisible one after it has to go, and which substitute the rest gets. |
+| Where two arms met and no longer do, both cells are marked `!`, and no other cell is. Arms of different weights only meet if they were drawn so, or if one is a `+`. | Reading each character's arms from its name, and avoiding breaks in the first place. |
 | Each name from Python that begins with BOX DRAWINGS is either read as lines or flagged. A cell is marked `?` exactly when it begins with a flagged character, and such a character counts as having no arms. | Which names are understood, that Python is asked about every character, and that a box-drawing character always begins its cell. |
-| A character that changed, or whose color did, is never marked as unchanged or blank. Unless it has a `!` or a `?`, any other always is, and it's marked `c` exactly when only its color changed. | Which characters are spaces, whose foreground doesn't count. The choice among `x`, `a`, `w`, `s` and `~`. Listing what's dropped from the start of a row, which has no cell to mark. |
-| Adding color to the fitted picture only puts codes among its characters, and each code has only numbers that the screen knows. | Where the codes go, that they give each character its fitted colors, and turning a code's digits into numbers and back. |
-| A character whose two colors differed is given two that differ, and one whose colors matched, two that match. Each is the nearest that the rules allow, and the lower number wins a tie. | Reading each character's colors from the codes, and the values of the screen's and xterm's colors. |
-| Improving a figure ends, after a number of steps that grows no faster than the figure. | The time that a step takes, and the time of everything else. |
-| Neither the art nor the map is written until the system has said that it isn't going to a regular file that's an input. | That the system sees through links and redirections, and that the map doesn't overwrite the fitted art. Nothing guards against files being moved during a run. |
+| A character that changed, or whose color did, is always marked as a compromise. If only its color changed, it's marked `c`, and if nothing did, `.` or a blank. A `!` or a `?` takes the place of those. | Which characters are spaces, whose foreground doesn't count. The choice among `x`, `a`, `w`, `s` and `~`. Listing what's dropped from the start of a row, which has no cell to mark. |
+| Adding color to the fitted picture only puts codes among its characters, and each code has only numbers that the screen knows. | Where the codes go, and turning a code's digits into numbers and back. |
+| A character whose two colors differed is given two that differ, and one whose colors matched, two that match. Both are chosen as "Color" says above, and the lower number wins a tie. | The values of the screen's and xterm's colors. |
+| The search for a better drawing always stops, within a limit of steps that grows no faster than the figure. | The time that a step takes, and the time of everything else. |
+| Before the art or the map is written, the program checks with the system that it isn't going to one of the input files. | That the system sees through links and redirections, and that the map doesn't overwrite the fitted art. Nothing protects a file that's read through a pipe or moved during a run. An error message is written even if standard error leads to an input. |
 
 ## What's only tested
 Besides the right-hand column above:
