@@ -47,3 +47,58 @@ The first five are gaps that README.md or NOTES.md names.
   missing folder, closed streams, and art that's cut short inside a character.
 - Every character from U+00A0 up in one file, 200,000 true-color cells, a million rows, and long runs of
   flags, accents and tabs. Each took under 3 s.
+
+## 2027-01-08, at 6e979f9
+A second review of the same code, which looked where the first didn't. Two more bugs, both small and both
+marked on the map. The two above are still open.
+
+### Bugs, worst first
+**1. A line that's in the set is changed, though no join needs it, so a frame loses its ornament.**
+- Input: the frame on the left, with `--to cp850`.
+
+      input           right answer    what it did     its map
+      ╒══════════╕    ┌──────────┐    ┌──────────┐    wwwwwwwwwwww
+      │   NEON   │    │   NEON   │    │   NEON   │    .   ....   .
+      │   DRIFT  │    │   DRIFT  │    │   DRIFT  │    .   .....  .
+      │   2027   │    │   2027   │    │   2027   │    .   ....   .
+      └────══────┘    └────══────┘    └──────────┘    .....ww.....
+
+- Why: NOTES.md lets a character that's in the set change only "to stay joined to one that isn't". cp850
+  has `═`, its neighbors don't change, and the artist drew those meetings, so they still join.
+  README.md allows that the search can miss "with an unusual set", but this is an ordinary one.
+- Without the row `2027`, the `══` is kept. It was lost in 47 of 57 sizes of this frame.
+- The default set does it too. `echo '━━━━━━━━─────────═───' | tmp/main` gives 21 of `─`, with no `═`.
+  The mirror image, `───═─────────━━━━━━━━`, keeps its `═`.
+
+**2. Some negated signs become their opposites.**
+- Input: `printf 'demo =\u20e5 game\n' | tmp/main`. That's an equals sign with a stroke through it, HTML's `&bne;`.
+- Right answer: `demo ? game`, marked `x`, as for `≠`. NOTES.md says that a negated sign has no substitute.
+- What it did: `demo = game`, marked `~`, "replaced by a lookalike".
+- Likewise, `<`, `>`, `≤` and `≥` lose U+20D2 (`&nvlt;` and so on), `≡` loses U+20E5, and `=` loses the
+  short slash U+0337. `~` and `＝` even lose U+0338, the slash of `≠` itself.
+
+### For the owner to decide
+- **A bar drawn in heavy and light lines loses its meaning.** In cp437, `━━━━━━━━━━━━────────` (60%) comes
+  out all `═`, like 100%, and 40% comes out all `─`, like 0%. It's marked `w`, and follows from the rule
+  that single only joins double if it was drawn so. `════════════────────` would keep the picture.
+- **`tmp/main a > o 2> o` loses the fitted art, with exit 0.** The map is written over it. NOTES.md lets
+  the standard streams share a file, but only `2>&1` or appending makes that safe.
+- **Other lookalikes change the sense too.** Text that's struck out by U+0336 comes out plain, and `10⁶`
+  becomes `106`. In cp437, a Greek capital becomes its small letter, as in `Α` to `α` and `Δ` to `δ`.
+- **`pc` misses some close lookalikes.** `❤ ♡ ▸ ▷ ♬ ◯` all become `?`, though it has `♥ ► ♫ ○`.
+- **`☰` to `☷` and `⚊` to `⚏` count as two columns,** where glibc 2.36 gives them one. On a terminal that
+  agrees with glibc, the padded substitute pushes the rest of the row one column right.
+
+### What else I tried, and found right
+- 2,400 pictures of overlapping frames in cp437, up to 79×25. Every stroke got its best weight.
+- 3,200 small frames with mixed weights, in five code pages and three listed sets, against an exact solver.
+  None had an avoidable break or change of arms. 29 had worse weights than the best, which led to bug 1.
+- A table repeated 200 times, and one inside another frame, in five sets. Each came out as it does alone.
+- The width of every character that Python knows, against glibc's. They differ only for the signs above
+  and some rarer ones. I also read through the lookalikes for Latin and Greek letters and common symbols.
+- The map's key, substitutes and broken joins, against the two grids, for 150 random pictures.
+- 19 odd or bad color codes after a wide character and a tab, with and without `--no-color`.
+- Named pipes, input split inside a character and a code, file names that aren't UTF-8, 30 runs at once
+  into one file, and the program piped into itself. A refused run left the old outputs alone.
+- Stray Python files and settings, an empty environment, odd names for `--to`, and no tmp/main.foreign.
+- 500-row tangles, a 3,000-row frame and 800,000 accents. Each took under 5 s.
