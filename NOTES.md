@@ -1,11 +1,7 @@
 # Notes
 
 ## Open questions
-- **Should `--to pc --raw` write ○ ◙ ♪ ← as their bytes?** Taken as no, though the ticket asks it for all
-  32. Bytes 9, 10, 13 and 27 are the tab, LF, CR and ESC in the same file, so they'd move columns, add
-  rows or begin a code, against rules 1 and 2. With `--raw` these four get a substitute and a mark.
-- **Does the screen obey any other byte, and not show it?** Taken as no, so • ◘ → are written as bytes 7,
-  8 and 26. DOS's `TYPE` would take those for a beep, a backspace and the end of the file.
+None.
 
 ## Rules that must always hold
 1. My picture keeps exactly its rows and columns.
@@ -44,6 +40,9 @@
 - A negated sign, such as ≠, has no substitute.
 - A code page is as Python has it, so cp437 has no ☺ or ► among its control codes. The target `pc`, in
   any mix of cases, is cp437 with those 32 symbols. They're text, and never lines.
+- With `--to pc --raw`, ○ ◙ ♪ ← get a substitute and a mark. Their bytes are the tab, LF, CR and ESC,
+  which would move columns, add rows or begin a code.
+- The screen shows every other byte, so `--raw` writes • ◘ → as 7, 8 and 26.
 - Every target has the same table of lookalikes, so in `pc` ▶ becomes ► and ● becomes •, but ◆ is still `*`.
 - A control character in the art is refused with `pc` too, and isn't read as a symbol.
 - Two box-drawing characters joined if they had arms that faced each other, of any weights.

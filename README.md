@@ -41,6 +41,10 @@ Below the map are lists of the broken joins, the names that weren't understood, 
 anything with no width, such as a byte-order mark, that was dropped from the start of a row, and the
 colors that changed, as in `#ff8000  ->  #aa5500  3 cells`.
 
+**A bar of heavy and light lines, such as `━━━───`, comes out in one weight in cp437,** so a progress bar
+looks full or empty. cp437 has no heavy lines, and a double line only joins a single one where you drew
+that meeting yourself. Draw the bar as `═══───`, and it's kept.
+
 ## The PC's symbols
 `--to pc`, in upper or lower case, is cp437 with the 32 symbols that a real PC shows for its control codes.
 
