@@ -45,3 +45,11 @@ for full in '--out /dev/full' '> /dev/full' '--map /dev/full' '2> /dev/full' '>&
   eval '"$PROGRAM" art > nfo 2> error' "$full" || status=$?
   test "$status" = 1
 done
+
+# A refusal isn't written into the art either.
+for spoiling in '>> art 2>&1' '2>> art' '2<> art'; do
+  status=0
+  eval '"$PROGRAM" art' "$spoiling" || status=$?
+  cmp art original
+  test "$status" = 2
+done
