@@ -21,9 +21,9 @@ FILE_PAIRS = [
 
 
 def contents(name):
-    """Leaves out error messages, which go wherever standard error does."""
+    """Leaves out error messages, which may go to any file but an input."""
     lines = Path(name).read_text("utf-8").splitlines(keepends=True)
-    return "".join(line for line in lines if not line.startswith("boxfit: "))
+    return "".join(line for line in lines if name in INPUTS or not line.startswith("boxfit: "))
 
 
 def problem(arguments, out_file, map_file):
