@@ -9,7 +9,8 @@ None.
 3. Lines that joined still join, or the map marks the break on both sides.
 4. If my art's characters and codes already fit, I get it back byte for byte, unless I ask for no color.
 5. If a box-drawing character's name can't be understood, I'm told, and its arms aren't guessed.
-6. My input files are never overwritten, whether I name them or redirect them.
+6. Once my options have been read, nothing is written into my input files, not even an error message,
+   whether I name them or redirect them.
 7. Color never changes the drawing: with the codes taken out, I get exactly what my uncolored art gives,
    with the same breaks marked.
 8. Nothing vanishes: a character whose two colors differed still has two that differ.

@@ -16,6 +16,10 @@ The output is UTF-8 unless `--raw` asks for the code page's own bytes. The exit 
 was written, even with breaks, 1 if it or the map couldn't be written, and 2 for bad input or options.
 If the art's reader stops early, as `| head` may, the run ends there with 141 and no map.
 
+If standard error leads to the art or the `--chars` file, an error's message is left out, and its exit
+code stays the same. But if the options can't be read, as when one is misspelled, the inputs aren't known.
+That message is written wherever standard error leads, and `--help` wherever standard output does.
+
     original                  cp437                     its map
     ┏━━━━━━━━━━━━━━━━━━━━━━┓  ╒══════════════════════╕  wwwwwwwwwwwwwwwwwwwwwwww
     ┃ ⠁⠿⣿ NÉON DRIFT ★ ⣿⠿⠁ ┃  │ ░▓█ NÉON DRIFT * █▓░ │  w ~~~ .... ..... ~ ~~~ w
@@ -116,7 +120,7 @@ gaps, where there are only tests:
 | Adding color to the fitted picture only puts codes among its characters, and each code has only numbers that the screen knows. | Where the codes go, and turning a code's digits into numbers and back. |
 | A character whose two colors differed is given two that differ, and one whose colors matched, two that match. Both are chosen as "Color" says above, and the lower number wins a tie. | The values of the screen's and xterm's colors. |
 | The search for a better drawing always stops, within a limit of steps that grows no faster than the figure. | The time that a step takes, and the time of everything else. |
-| Before the art or the map is written, the program checks with the system that it isn't going to one of the input files. | That the system sees through links and redirections, and that the map doesn't overwrite the fitted art. Nothing protects a file that's read through a pipe or moved during a run. An error message is written even if standard error leads to an input. |
+| Before the art, the map or, once the options have been read, an error message is written, the program checks with the system that it isn't going to one of the input files. | That the system sees through links and redirections, and that the map doesn't overwrite the fitted art. Nothing protects a file that's read through a pipe or moved during a run. An input that can't be looked up is taken not to be standard error. If the program itself crashed, that report wouldn't be checked. |
 
 ## What's only tested
 Besides the right-hand column above:

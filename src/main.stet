@@ -25,8 +25,6 @@ data Options {
   out: cli.File?,        // write the art here (default: standard output)
   map: cli.File?,        // write the map of compromises here (default: standard error)
 }
-  where chars is none or to is none, "give --to or --chars, but not both",
-    chars is none or not raw, "--raw needs a code page, and --chars has none"
 
 Options is cli.Cli {
   art as "ART",
@@ -40,6 +38,18 @@ const default_code_page = "cp437"
 
 // Each case holds the message for the user.
 type Failure = bad_input(Text) | write_failed(Text)
+
+// As a `where` on Options, a conflict would be reported without knowing which files are inputs.
+fn refuse_conflicts(options: Options) {
+  if options.chars is none { return }
+  if options.to is not none {
+    fail Failure.bad_input("give --to or --chars, but not both (see --help)")
+  }
+
+  if options.raw {
+    fail Failure.bad_input("--raw needs a code page, and --chars has none (see --help)")
+  }
+}
 
 fn read_text(path: Path?, what: Str) -> Text {
   bytes = io.reader_or_stdin(path).read_all() catch e { fail Failure.bad_input("{e}") }
@@ -96,22 +106,25 @@ fn encode(fitted: Colored, page: CodePage?) -> List<u8> {
 // These lead to the files that the standard streams are redirected to or from.
 fn Options.art_file(self) -> Path { @art?.path() else "/dev/stdin" }
 fn Options.out_file(self) -> Path { @out?.path() else "/dev/stdout" }
-fn Options.map_file(self) -> Path { @map?.path() else "/dev/stderr" }
+fn Options.map_file(self) -> Path { @map?.path() else stderr_file() }
+fn stderr_file() -> Path { "/dev/stderr" }
 
-fn refuse_same_file(first: Path?, other: Path, message: Str) {
-  claim if succeeds and first is some(one) {
+// A device such as /dev/null doesn't count, since it has nothing to overwrite.
+fn is_one_file(one: Path, other: Path) -> Bool {
+  claim if succeeds and not result {
     io.is_same_file(one, other) returned false or any io.stat(path) returned found {
       identical(path, one) and found?.kind is not some(:file)
     }
   }
 
+  io.is_same_file(one, other) and io.stat(one)?.kind is some(:file)
+}
+
+fn refuse_same_file(first: Path?, other: Path, message: Str) {
+  claim if succeeds and first is some(one) { is_one_file(one, other) returned false }
+
   one = first else return
-
-  // A device such as /dev/null has nothing to overwrite.
-  is_same = (io.is_same_file(one, other) and io.stat(one)?.kind is some(:file)) catch e {
-    fail Failure.bad_input("{e}")
-  }
-
+  is_same = is_one_file(one, other) catch e { fail Failure.bad_input("{e}") }
   if is_same { fail Failure.bad_input(message) }
 }
 
@@ -149,6 +162,7 @@ fn run(options: Options) {
       and refuse_same_file(options.chars?.path(), options.map_file(), _) returned _
   }
 
+  refuse_conflicts(options)
   for output in [options.out_file(), options.map_file()] {
     for input in [options.art_file(), options.chars?.path()] {
       refuse_same_file(input, output, "an output would overwrite an input")
@@ -178,16 +192,41 @@ fn run(options: Options) {
   }
 }
 
+fn stderr_leads_to(input: Path?) -> Bool {
+  claim if not result and input is some(one) {
+    is_one_file(one, stderr_file()) returned false or io.stat(one) failed _
+  }
+
+  // An input that can't be looked up leads nowhere, and the user has to hear of that.
+  path = input else return false
+  _ = io.stat(path) catch _ { return false }
+  is_one_file(path, stderr_file()) catch _ { true }
+}
+
+fn report_error(options: Options, code: u8, message: Str) -> u8 {
+  if stderr_leads_to(options.art_file()) or stderr_leads_to(options.chars?.path()) { return code }
+
+  io.report(code, "boxfit: {system.unquoted_line(message)}")
+}
+
 fn main() -> u8 {
   // There's no way to change a file but the one that `run` checks.
   claim never uses files except [files.read, io.save_or_print]
   claim never uses io.save_or_print except [run]
 
+  // Once the options have been read, a message is only written where it can't reach an input.
+  claim before Log.line(_) {
+    every cli.read<Options>(_, _, _, _, _) returned given {
+      stderr_leads_to(given.art_file()) returned false
+        and stderr_leads_to(given.chars?.path()) returned false
+    }
+  }
+
   options = cli.read<Options>("boxfit") catch e { return cli.report(e) }
   run(options) catch failure {
     return match failure {
-      :bad_input(message) => io.report(2, "boxfit: {system.unquoted_line(message)}")
-      :write_failed(message) => io.report(1, "boxfit: {system.unquoted_line(message)}")
+      :bad_input(message) => report_error(options, 2, message)
+      :write_failed(message) => report_error(options, 1, message)
     }
   }
 
