@@ -53,3 +53,8 @@ for spoiling in '>> art 2>&1' '2>> art' '2<> art'; do
   cmp art original
   test "$status" = 2
 done
+
+# The map follows the art, even if the shell opened their file twice.
+"$PROGRAM" art > once 2>&1
+"$PROGRAM" art > twice 2> twice
+cmp once twice
