@@ -52,8 +52,9 @@ None.
 - A character that's in the set may still change, to stay joined to one that isn't. Anything else
   that's in the set, whether text or a whole figure, is left alone.
 - A name that isn't understood is flagged even when its character is kept.
-- The art and the map may share a file only as standard streams, as with `> file 2>&1`. Otherwise the
-  run is refused. If the file didn't exist, that's only found out once it has been given the art.
+- The art and the map may share a file only as standard streams, as with `> o 2>&1` or `> o 2> o`, and
+  then the map or an error message follows the art. Otherwise the run is refused. If the file didn't
+  exist, that's only found out once it has been given the art.
 - A bad code's place is that of its ESC. Only the first bad code or control character is reported.
 - A code may stand between a CR and its LF, which are still one line ending.
 - Two colors are the same if their red, green and blue are, however the codes named them.

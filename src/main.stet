@@ -133,6 +133,12 @@ fn is_stream(output: cli.File?) -> Bool {
   file.text() is "/dev/stdout" | "/dev/stderr" | "/dev/fd/1" | "/dev/fd/2"
 }
 
+// After `> o 2> o` each stream has its own position in the file, so what's bound for that file has
+// to go through the art's stream, or it would overwrite the art.
+fn shares_art_stream(options: Options, output: Path) -> Bool {
+  is_stream(options.out) and is_one_file(options.out_file(), output)
+}
+
 fn refuse_shared_output(options: Options) {
   // Streams may share a file, as with `> file 2>&1`, since the map then follows the art.
   if is_stream(options.out) and is_stream(options.map) { return }
@@ -185,7 +191,13 @@ fn run(options: Options) {
 
   // Two names for a new file can only be compared now that it exists.
   refuse_shared_output(options)
-  if options.map is none {
+  follows_art = shares_art_stream(options, options.map_file()) catch e {
+    fail Failure.write_failed("{e}")
+  }
+
+  if follows_art {
+    write(options.out_file(), compromises)
+  } else if options.map is none {
     write_stderr(compromises)
   } else {
     write(options.map_file(), compromises)
@@ -204,15 +216,29 @@ fn stderr_leads_to(input: Path?) -> Bool {
 }
 
 fn report_error(options: Options, code: u8, message: Str) -> u8 {
+  claim before io.save_or_print(output, _) {
+    is_one_file(output, stderr_file()) returned true
+      and stderr_leads_to(options.art_file()) returned false
+      and stderr_leads_to(options.chars?.path()) returned false
+  }
+
   if stderr_leads_to(options.art_file()) or stderr_leads_to(options.chars?.path()) { return code }
 
-  io.report(code, "boxfit: {system.unquoted_line(message)}")
+  // If it's the art's stream that has failed, standard error may still work.
+  line: LogLine = "boxfit: {system.unquoted_line(message)}"
+  if shares_art_stream(options, stderr_file()) catch _ { false } {
+    write(options.out_file(), "{line}\n") catch _ { Log.line(line) }
+  } else {
+    Log.line(line)
+  }
+
+  code
 }
 
 fn main() -> u8 {
-  // There's no way to change a file but the one that `run` checks.
+  // There's no way to change a file but the one that `run` and `report_error` check.
   claim never uses files except [files.read, io.save_or_print]
-  claim never uses io.save_or_print except [run]
+  claim never uses io.save_or_print except [run, report_error]
 
   // Once the options have been read, a message is only written where it can't reach an input.
   claim before Log.line(_) {
