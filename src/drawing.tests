@@ -40,6 +40,28 @@ test "weights that the artist mismatched are left alone" {
   expect fitted("╭──══──━╮", page("cp437")) == "┌──══───┐"
 }
 
+test "a frame keeps an ornament that the set has" {
+  art = """
+    ╒══════════╕
+    │   NEON   │
+    │   DRIFT  │
+    │   2027   │
+    └────══────┘
+    """
+  expect fitted(art, page("cp850")) == """
+    ┌──────────┐
+    │   NEON   │
+    │   DRIFT  │
+    │   2027   │
+    └────══────┘
+    """
+}
+
+test "a line and its mirror image both keep an ornament" {
+  expect fitted("━━━━━━━━─────────═───\n───═─────────━━━━━━━━\n", page("cp437"))
+    == "─────────────────═───\n───═─────────────────\n"
+}
+
 test "a spare arm is better than a break" { expect fitted("┌─┐\n└─┘", only("─│┼")) == "┼─┼\n┼─┼" }
 
 test "improving never makes a figure worse" (rows: List<List<BoxCode>>, set: List<BoxCode>) {
