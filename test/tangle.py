@@ -1,5 +1,5 @@
 #!/usr/bin/env python3
-"""Fits a large random tangle of lines, and checks the written files against the spec's rules."""
+"""Fits a large random tangle and many frames, and checks the written files against the spec's rules."""
 
 import os
 import random
@@ -27,16 +27,37 @@ def meetings(rows):
     for y, x in arms:
         for other, near, far in [((y, x + 1), RIGHT, LEFT), ((y + 1, x), DOWN, UP)]:
             if other in arms:
-                yield {(y, x), other}, arms[y, x][near] + arms[other][far]
+                yield [(y, x), other], arms[y, x][near] + arms[other][far]
+
+
+def comes_apart(before, after):
+    still_joins = "." not in after and (after[0] == after[1] or "*" in after or after == before)
+    return "." not in before and not still_joins
 
 
 def broken_joins(art, output):
-    broken = []
-    for (places, before), (_, after) in zip(meetings(art), meetings(output)):
-        still_joins = "." not in after and (after[0] == after[1] or "*" in after or after == before)
-        if "." not in before and not still_joins:
-            broken.append(sorted(places))
-    return broken
+    pairs = zip(meetings(art), meetings(output))
+    return [places for (places, before), (_, after) in pairs if comes_apart(before, after)]
+
+
+def needless_changes(art, output, allowed):
+    """Returns the largest group of changed cells that could be put back without breaking a join."""
+    group = {
+        (y, x) for y, row in enumerate(art) for x, char in enumerate(row)
+        if char in allowed and char != output[y][x]
+    }
+    joins = [
+        (places, before, after) for (places, before), (_, after) in zip(meetings(art), meetings(output))
+        if group.intersection(places) and not comes_apart(before, after)
+    ]
+    while True:
+        size = len(group)
+        for places, before, after in joins:
+            put_back = "".join(old if at in group else new for at, old, new in zip(places, before, after))
+            if comes_apart(before, put_back):
+                group.difference_update(places)
+        if len(group) == size:
+            return group
 
 
 def section(report, title):
@@ -66,6 +87,8 @@ def check(rows, options, allowed):
     broken, cells = broken_joins(rows, fitted), list(zip("".join(rows), "".join(fitted)))
     assert marked == {place for join in broken for place in join}
     check_lists(report, broken, cells)
+    needless = needless_changes(rows, fitted, allowed)
+    assert not needless, f"{len(needless)} cells could be put back with {options}"
     for (before, after), mark in zip(cells, "".join(marks)):
         assert (mark == "?") == (before in DIAGONALS)
         assert (mark in ". ") == (before == after and mark not in "!?")
@@ -75,9 +98,25 @@ def check(rows, options, allowed):
     return len(marked)
 
 
+def random_stroke(chars, length):
+    """Returns runs of one character each, which a tangle seldom has."""
+    runs = (random.choice(chars) * random.randint(1, 10) for _ in range(length))
+    return "".join(runs)[:length]
+
+
+def random_frame():
+    width, height = random.randrange(30), random.randrange(8)
+    corners = [random.choice(chars) for chars in ["┌┏╔╒╓╭", "┐┓╗╕╖╮", "└┗╚╘╙╰", "┘┛╝╛╜╯"]]
+    top, bottom = (random_stroke("──━═", width) for _ in range(2))
+    left, right = (random_stroke("││┃║", height) for _ in range(2))
+    sides = [one + " " * width + other for one, other in zip(left, right)]
+    return [corners[0] + top + corners[1], *sides, corners[2] + bottom + corners[3]]
+
+
 random.seed(1)
 drawn = [char for char in ARMS if not char.isascii()] + list(DIAGONALS + " aé★")
 tangle = ["".join(random.choices(drawn, k=random.randint(70, 80))) for _ in range(500)]
+tangle += [row for _ in range(150) for row in random_frame()]
 
 for page in ["cp437", "cp850", "cp864", "koi8-u", "ascii"]:
     assert check(tangle, ["--to", page], bytes(range(256)).decode(page, "ignore")) == 0
