@@ -15,6 +15,8 @@ None.
    with the same breaks marked.
 8. Nothing vanishes: a character whose two colors differed still has two that differ.
 9. When one of the PC's 32 symbols is written with `--raw`, it gets the very byte that the PC has for it.
+10. Line characters that the set has are never changed if they could be put back as drawn, singly or
+    together, without breaking a join.
 
 ## Other rules
 - The default set is the IBM PC's code page 437. The user can name another, or list the characters.

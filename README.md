@@ -91,7 +91,8 @@ src/shape.stet reads arms and weights from the names, and src/figure.stet finds 
 src/drawing.stet drafts each figure and improves it a stroke at a time. It avoids breaks first, then
 added or lost arms, and then changes of weight and style. That's a local search, so with an unusual
 set it can miss the best drawing. On a figure of thousands of junctions it can also run out of steps,
-and keeps the best drawing so far. src/marks.stet then compares the result with the original.
+and keeps the best drawing so far. Either way, it then puts back every line that the set has, unless a
+join needs the change. src/marks.stet compares the result with the original.
 
 src/colored.stet takes the color codes out before any of that, so the drawing never sees them.
 src/coloring.stet works out each cell's colors, and chooses the codes that go back in.
@@ -119,13 +120,14 @@ gaps, where there are only tests:
 | A character that changed, or whose color did, is always marked as a compromise. If only its color changed, it's marked `c`, and if nothing did, `.` or a blank. A `!` or a `?` takes the place of those. | Which characters are spaces, whose foreground doesn't count. The choice among `x`, `a`, `w`, `s` and `~`. Listing what's dropped from the start of a row, which has no cell to mark. |
 | Adding color to the fitted picture only puts codes among its characters, and each code has only numbers that the screen knows. | Where the codes go, and turning a code's digits into numbers and back. |
 | A character whose two colors differed is given two that differ, and one whose colors matched, two that match. Both are chosen as "Color" says above, and the lower number wins a tie. | The values of the screen's and xterm's colors. |
+| The lines that are picked to be put back as drawn lose no join with the lines that stay changed. They include every group of the set's lines that could go back in that way. | Finding a figure's joins, and which of its characters the set has. That the picked lines are then written as drawn, and that none could be put back after that. |
 | The search for a better drawing always stops, within a limit of steps that grows no faster than the figure. | The time that a step takes, and the time of everything else. |
 | Before the art, the map or, once the options have been read, an error message is written, the program checks with the system that it isn't going to one of the input files. | That the system sees through links and redirections, and that the map doesn't overwrite the fitted art. Nothing protects a file that's read through a pipe or moved during a run. An input that can't be looked up is taken not to be standard error. If the program itself crashed, that report wouldn't be checked. |
 
 ## What's only tested
 Besides the right-hand column above:
 - That the command hands each step's result to the next, and writing the marks out as the map, with
-  its lists. test/tangle.py checks the built program's files, on a large random picture.
+  its lists. test/tangle.py checks the built program's files, on a large random tangle and on frames.
 - That time grows in proportion to the art, for long borders, long rows and many color codes.
 - `--no-color`, and the color rules as a whole. test/colors.py compares the art and the map with a plain
   model, on random colored art, with and without `--ice`.

@@ -3,7 +3,7 @@ import ./figure { Link, Node }
 import ./glossary { Glossary }
 import ./palette { Cost, Piece }
 import ./picture { Picture, Place }
-import ./shape { Shape, Weight }
+import ./shape { Shape, Side, Weight }
 import ./target { Target }
 
 // Returns a position in `pieces` for each character of each figure that doesn't fit as it is.
@@ -25,6 +25,7 @@ pub fn choose_pieces(
 
     var drawing = first_draft(nodes, pieces)
     drawing.improve()
+    drawing.put_back(nodes.map(node => palette.find(art.cell(node.place)[0], pieces)))
     for at, node in nodes { choices[node.place] = drawing.chosen[at] }
   }
 
@@ -211,4 +212,90 @@ fn Drawing.best_match(self, at: Int, changed: Map<Int, Int>) -> Int {
     cost = @cost_as(at, piece.shape)
     (settled.count(link => @breaks(link, piece.shape)), cost.outline, cost.breaks, cost.looks)
   }) else panic("there's a placeholder")
+}
+
+// Undoes every change that no join needs, since the search is local and can leave some.
+// `originals` has each node's own piece, if it's in the set.
+fn Drawing.put_back(edit self, originals: [Int?]) {
+  group = @largest_free_group(originals.map(piece => piece is not none))
+  for at, original in originals {
+    if group[at] and original is some(piece) { @chosen[at] = piece }
+  }
+}
+
+// Says which nodes can go back as drawn. The others are those that the set lacks, and those that
+// have to stay changed to join them, directly or through each other.
+fn Drawing.largest_free_group(self, is_in_set: [Bool]) -> List<Bool> {
+  require is_in_set.size == @nodes.size
+  claim @can_put_back(result, is_in_set)
+  claim @covers_every_group(result, is_in_set)
+
+  var is_free = copy is_in_set, waiting = List<Int>()
+  for at in 0..@nodes.size {
+    invariant every other in 0..at { is_free[other] or waiting.has(other) }
+    invariant every other in waiting { is_free.get(other) == false }
+
+    if not is_free[at] { waiting.push(at) }
+  }
+
+  while waiting.pop() is some(at) {
+    invariant is_within(is_free, is_in_set) and @covers_every_group(is_free, is_in_set)
+    invariant every other in waiting { is_free.get(other) == false }
+    invariant every other in 0..@nodes.size { waiting.has(other) or @stays_joined(other, is_free) }
+
+    for done, link in @nodes[at].links {
+      invariant is_within(is_free, is_in_set) and @covers_every_group(is_free, is_in_set)
+      invariant not is_free[at] and every other in waiting { is_free.get(other) == false }
+      invariant every other in 0..@nodes.size {
+        other == at or waiting.has(other) or @stays_joined(other, is_free)
+      }
+
+      invariant every earlier in @nodes[at].links[..done] { @survives(at, earlier, is_free) }
+
+      if is_free[link.to] and @pins_neighbor(at, link) {
+        is_free[link.to] = false
+        waiting.push(link.to)
+      }
+    }
+  }
+
+  is_free
+}
+
+// Says whether a link holds now, but wouldn't if only the neighbor went back as drawn.
+fn Drawing.pins_neighbor(self, at: Int, link: Link) -> Bool {
+  lines = @shape(at)
+  not @breaks(link, lines) and not link.join.holds(lines.arm(link.side), link.join.far)
+}
+
+// Says that the set has all of the group, and that putting it back breaks no join. Its own nodes
+// join as they were drawn, so the links that matter are those that lead into it.
+spec fn Drawing.can_put_back(self, group: [Bool], is_in_set: [Bool]) -> Bool {
+  is_within(group, is_in_set) and every at in 0..@nodes.size { @stays_joined(at, group) }
+}
+
+spec fn Drawing.covers_every_group(self, largest: [Bool], is_in_set: [Bool]) -> Bool {
+  every group: List<Bool> {
+    if @can_put_back(group, is_in_set) { is_within(group, largest) }
+  }
+}
+
+spec fn Drawing.stays_joined(self, at: Int, group: [Bool]) -> Bool {
+  node = @nodes.get(at) else return true
+  every link in node.links { @survives(at, link, group) }
+}
+
+spec fn Drawing.survives(self, at: Int, link: Link, group: [Bool]) -> Bool {
+  if group.get(at) == true or group.get(link.to) != true { return true }
+
+  (near, far) = (@arm(at, link.side), @arm(link.to, link.side.opposite()))
+  link.join.holds(near, link.join.far) or not link.join.holds(near, far)
+}
+
+spec fn Drawing.arm(self, at: Int, side: Side) -> Weight? {
+  @pieces.get(try @chosen.get(at))?.shape.arm(side)
+}
+
+spec fn is_within(group: [Bool], other: [Bool]) -> Bool {
+  group.size == other.size and every at, is_member in group { other[at] or not is_member }
 }

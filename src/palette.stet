@@ -89,3 +89,5 @@ fn arm_distance(original: Shape, substitute: Shape, side: Side) -> Cost {
 pub fn nearest(original: Shape, pieces: [Piece]) -> Int {
   pieces.find_min_by(piece => distance(original, piece.shape)) else panic("there's a placeholder")
 }
+
+pub fn find(char: Char, pieces: [Piece]) -> Int? { pieces.find_where(piece => piece.char == char) }
