@@ -240,3 +240,20 @@ test "the help tells of pc" with scenarios {
     expect run_command("--help").stdout.contains("pc (cp437 with ☺ ♥ ►)")
   })
 }
+
+test "what shows in its own columns has its own substitute and mark" with scenarios {
+  with_tool(() => {
+    expect expect_fitted("", "(ﾟoﾟ)\n", "(?o?)\n").starts_with(".x.x.\n")
+    expect expect_fitted("", "╭───╮\n│ﾟ･✧│\n╰───╯\n", "┌───┐\n│??*│\n└───┘\n")
+      .starts_with("s...s\n.xx~.\ns...s\n")
+    expect expect_fitted("", "a 🏽 b\n👍🏽🇫🇮e\u{301}|\n", "a ?  b\n? ? é|\n")
+      .starts_with(". x  .\nx x ~.\n")
+  })
+}
+
+test "what shows in its own columns has its own colors" with scenarios {
+  with_tool(() => {
+    write_file("set.txt", " ?･ﾟ\n")
+    _ = expect_fitted("--chars set.txt", "･^[91mﾟ^[0m\n", "･^[0;1;31;40mﾟ^[0m\n")
+  })
+}
