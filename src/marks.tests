@@ -1,3 +1,4 @@
+import unicode
 import ./colored { Colored }
 import ./samples { escaped, fitted, glossary_for, only, page }
 
@@ -62,4 +63,31 @@ test "a changed color is marked only where nothing else is wrong" {
 test "a space's or a tab's foreground doesn't count, but an accent's does" {
   text = "a \t \u{301}"
   expect compare("^[38;5;51m{text}", text, only(text)) == "c       c"
+}
+
+// Returns every character that takes columns, and that Unicode joins to either side of this one.
+fn clinging_to(neighbor: Str) -> List<Text> {
+  // Above these there are only ideographs, invisible characters and private ones.
+  List.filled_by(0x20000, code => code).filter_map(code => {
+    char = try Char.of(u32(code))
+    clings =
+      unicode.char_width(char) > 0 and unicode.grapheme_count("{neighbor}{char}{neighbor}") < 3
+    if clings { "{char}" } else { none }
+  })
+}
+
+fn expect_independent<E>(chars: [Text], neighbor: Str, convert: fn(Str) -> Text fails E) {
+  side = convert(neighbor)
+  apart = convert(chars.join("\n")).lines().map(alone => "{side}{alone}{side}")
+  expect convert(chars.map(char => "{neighbor}{char}{neighbor}").join("\n")) == apart.join("\n")
+}
+
+test "a character that takes columns is fitted and marked among others as it is alone" {
+  neighbor = each("(", " ", "│", "★", "猫", "👍🏽", "🇫🇮", "क\u{94d}", "\u{1100}")
+  chars = clinging_to(neighbor)
+  expect chars.has("ﾟ") and chars.has("🏽") and chars.has("\u{d4e}")
+
+  screen = page("ascii")
+  expect_independent(chars, neighbor, art => fitted(art, screen))
+  expect_independent(chars, neighbor, art => marked(art, screen))
 }
