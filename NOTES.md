@@ -17,6 +17,7 @@ None.
 9. When one of the PC's 32 symbols is written with `--raw`, it gets the very byte that the PC has for it.
 10. Line characters that the set has are never changed if they could be put back as drawn, singly or
     together, without breaking a join.
+11. A character that shows in its own columns is kept, or is marked in its own first column.
 
 ## Other rules
 - The default set is the IBM PC's code page 437. The user can name another, or list the characters.
@@ -31,7 +32,11 @@ None.
 - Control characters other than tabs, line endings and color codes are refused, even a DOS end-of-file
   mark, and even if the rest of the art already fits.
 - A column is a terminal's: a wide character takes two, an accent none, and tabs stop every eight.
-- A prefix, such as the Arabic number sign, isn't part of a box-drawing character that follows it.
+- What takes columns is a character of its own, even if Unicode joins it to a neighbor, as it does `ﾟ`, a
+  lone skin tone or a vowel sign that has a width. An emoji that shows as one picture is one character.
+- Where splitting a malformed emoji would add columns, as with 👩, `ﾟ`, a joiner and 💻, rule 1 outranks
+  rule 11, and it's one character.
+- A prefix, such as the Arabic number sign, isn't part of the character that follows it.
 - A wide character or a tab that the set lacks becomes one substitute, padded with spaces.
 - Invisible characters that the set lacks are dropped. One at the start of a row, such as a byte-order
   mark, has no column, so it has no mark, and is only listed below the map.
@@ -40,6 +45,8 @@ None.
 - Line endings, LF or CR LF, are kept as they are, and don't have to be in the set.
 - The set has to include a space. What has no substitute becomes `?`, or a space if there's no `?`.
 - A lookalike isn't used where it would run into its neighbor, as ☝ would into a skin tone.
+- In a row that may keep a joiner after `ﾟ` or the like, a changed character never becomes one that the
+  joiner could draw into an emoji.
 - A negated sign, such as ≠, has no substitute.
 - A code page is as Python has it, so cp437 has no ☺ or ► among its control codes. The target `pc`, in
   any mix of cases, is cp437 with those 32 symbols. They're text, and never lines.

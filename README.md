@@ -41,6 +41,11 @@ That message is written wherever standard error leads, and `--help` wherever sta
 | `c` | A color changed, and nothing else. A space's or a tab's foreground doesn't count. |
 | `.` | It's unchanged. |
 
+Whatever shows in columns of its own is a character, with its own substitute and colors, and a mark in its
+first column. So `(ﾟoﾟ)` gives `(?o?)` and `.x.x.`. An accent belongs to its letter, and an emoji that shows
+as one picture, such as 👍🏽 or a flag, is one character. So is a malformed emoji that would take more
+columns if it were split.
+
 Below the map are lists of the broken joins, the names that weren't understood, the substitutes,
 anything with no width, such as a byte-order mark, that was dropped from the start of a row, and the
 colors that changed, as in `#ff8000  ->  #aa5500  3 cells`.
@@ -102,9 +107,8 @@ These hold for every picture and set, whenever the program gives an answer. Seve
 gaps, where there are only tests:
 - **What's refused.** That good art gets an answer is tested, and so is refusing control characters and
   unknown codes. A code page includes its control characters, so the rules below wouldn't keep those out.
-- **What counts as one character.** It includes whatever Unicode joins to it, such as an accent or a skin
-  tone, and has one mark, in its first column. So `(ﾟ` is one character, and can lose its `ﾟ` with no
-  mark in that column.
+- **What counts as one character.** The rules are about the characters that the program finds. That each
+  thing with columns of its own is found as one, and that an emoji stays whole, is tested.
 - **Which colors the codes stand for.** The rules on color are about the colors that the program reads
   and chooses. That it reads them rightly, and writes codes that show the chosen ones, is tested.
 

@@ -31,5 +31,5 @@ test "a code inside a replaced character follows the substitute and its padding"
 
 test "a code inside a character that loses an invisible part still applies from the next" {
   expect fitted("e\u{200b}^[31m\u{301}a", "ea\u{301}") == "e^[31m\u{301}a"
-  expect fitted("\u{200c}^[31m\u{e33}a", "\u{e33}a") == "\u{e33}^[31ma"
+  expect fitted("\u{200c}^[31m\u{e33}a", "\u{e33}a") == "^[31m\u{e33}a"
 }

@@ -2,6 +2,7 @@
 part fit_text
 
 import unicode
+import ./character
 import ./drawing
 import ./glossary { Glossary }
 import ./lookalike
@@ -109,6 +110,7 @@ fn fit_row(
     }
   }
 
+  is_bridged = has_bridge(original, target)
   var cells = List<Cell>()
   for column, cell in original.cells {
     piece = choices.get(Place { row, column }).map(choice => pieces[choice].char)
@@ -118,23 +120,37 @@ fn fit_row(
       is_covered = column == 0 or takes_same_columns(cells[column - 1], original.cells[column - 1])
       cells.push(if is_covered { [] } else { [' '] })
     } else if (piece is none or piece == cell[0])
-        and keep(cells, cell, after, target) is some(kept) {
+        and keep(cells, cell, after, target, is_bridged) is some(kept) {
       cells.push(kept)
     } else {
-      cells.push([piece else substitute(cells, cell, after, target)])
+      cells.push([piece else substitute(cells, cell, after, target, is_bridged)])
     }
   }
 
   Row { lead: original.lead.filter(char => target.has(char)), cells, ending: original.ending }
 }
 
+// Says whether a joiner that may be kept could join emoji that aren't neighbors. A changed cell is
+// only tried against its neighbors, so in such a row it mustn't be anything that could take part.
+fn has_bridge(row: Row, target: Target) -> Bool {
+  target.has(character.joiner)
+    and row.cells.any(
+      cell => cell.has(character.joiner) and target.has(cell[0]) and character.is_bridge(cell[0])
+    )
+}
+
+fn is_joinable(cell: [Char]) -> Bool {
+  cell.any(character.is_pictograph) or character.is_bridge(cell[0])
+}
+
 // Returns the cell without any invisible characters that the target lacks, if the rest can stay.
-fn keep(before: [Cell], cell: Cell, after: [Cell], target: Target) -> Cell? {
+fn keep(before: [Cell], cell: Cell, after: [Cell], target: Target, is_bridged: Bool) -> Cell? {
   claim if target.has_all(cell) { result == cell }
   claim if result is some(kept) { target.has_all(kept) and keeps_width(cell, kept) }
 
   if target.has_all(cell) { return cell }
   if not cell.all(char => target.has(char) or is_invisible(char)) { return none }
+  if is_bridged and is_joinable(cell) { return none }
 
   // Dropping a joiner can split one emoji, and dropping a zero-width space can merge two.
   rest = cell.filter(char => target.has(char))
@@ -155,10 +171,12 @@ pub fn is_invisible(char: Char) -> Bool {
   unicode.is_default_ignorable(char) and unicode.char_width(char) == 0
 }
 
-fn substitute(before: [Cell], cell: Cell, after: [Cell], target: Target) -> Char {
+fn substitute(before: [Cell], cell: Cell, after: [Cell], target: Target, is_bridged: Bool) -> Char {
   claim target.has(result) and unicode.char_width(result) == 1
 
-  if lookalike.find(cell, target) is some(char) and stands_apart(before, char, after) {
+  if lookalike.find(cell, target) is some(char)
+      and not (is_bridged and is_joinable([char]))
+      and stands_apart(before, char, after, target) {
     return char
   }
 
@@ -166,11 +184,12 @@ fn substitute(before: [Cell], cell: Cell, after: [Cell], target: Target) -> Char
 }
 
 // A character can run into a neighbor to make one emoji, as ☝ does into a skin tone, and the row
-// would then lose a column.
-fn stands_apart(before: [Cell], char: Char, after: [Cell]) -> Bool {
+// would then lose a column. What the set lacks won't be there to run into.
+fn stands_apart(before: [Cell], char: Char, after: [Cell], target: Target) -> Bool {
   left = Text.from_chars(before.last_where(cell => not cell.is_empty()) else [])
-  right = Text.from_chars(after.first() else [])
+  next = after.first() else []
+  right = if next is [first, ..] and target.has(first) { Text.from_chars(next) } else { "" }
   (joined, spaced) = ("{left}{char}{right}", "{left} {right}")
   unicode.display_width(joined) == unicode.display_width(spaced)
-    and unicode.grapheme_count(joined) == unicode.grapheme_count(spaced)
+    and character.sizes(joined).size == character.sizes(spaced).size
 }

@@ -69,7 +69,7 @@ test "no row of four clinging characters changes width when the set lacks one of
 test "a longer row of clinging characters keeps its width, whatever the set lacks" (seed: u64) {
   var rng = random.new(seed)
   chars =
-    clinging + "a1#─━ष\u{94d}\u{301}\u{600}\u{e33}\u{1100}\u{1160}\u{20e3}\u{fe0e}".char_list()
+    clinging + "a1#─━ﾟष\u{94d}\u{301}\u{600}\u{e33}\u{1100}\u{1160}\u{20e3}\u{fe0e}".char_list()
   known = Glossary.look_up(chars)
   screen = only(Text.from_chars(chars.filter(_ => rng.below(4) > 0)))
   rows =
@@ -106,4 +106,16 @@ test "art that fits but for invisible characters loses just those" (art: List<(O
   }
 
   expect fitted(littered, only(text)) == text
+}
+
+test "a lookalike isn't given up for a neighbor that's a character of its own" {
+  expect fitted("★🏽 ✧ﾟ", only("*?ﾟ")) == "*?  *ﾟ"
+  expect fitted("(ﾟ\u{301})", only("(ﾟ)?")) == "(ﾟ)"
+}
+
+test "a joiner doesn't make one emoji across the characters between two" {
+  left = each("☝", "ⓜ", "☝\u{200b}", "☝🏽")
+  between = each("ﾟ", "ﾟﾟﾟ", "ﾟ\u{200b}ﾟ", "ﾟ\u{200b}\u{301}ﾟ", "🏽🏽")
+  art = "{left}{between}\u{200d}{each("☝", "ⓜ", "\u{200b}☝")}"
+  expect line_widths(fitted(art, only("☝Ⓜﾟ🏽\u{200d}"))) == line_widths(art)
 }

@@ -42,7 +42,7 @@ test "a name that isn't understood is flagged even if the character is kept" {
 
 test "a prefix doesn't hide the box-drawing character that follows it" {
   expect marked("\u{600}╳", only("X?")) == "?"
-  expect marked("\u{d4e}\u{d4e}╳", only("X?")) == "x ?"
+  expect marked("\u{d4e}\u{d4e}╳", only("X?")) == "xx?"
   expect marked("\u{d4e}━━", only("?")) == "x!!"
   expect fitted("━\u{600}━━", only("─?")) == "───"
 }

@@ -1,5 +1,6 @@
 // Text art as a grid, with a cell for each column of the screen.
 import unicode
+import ./character
 
 const tab_width = 8
 
@@ -63,22 +64,23 @@ fn parse_row(line: Str, number: Int) -> Row {
 
   (body, ending) = split_ending(line)
   var row = Row { lead: [], cells: [], ending }, rest = body, last_start = 0
+  var sizes = character.sizes(body).reversed()
   while not rest.is_empty() {
     // What's been read, followed by what's left, is the whole line.
     invariant codes(row.body()) + utf8_chars(rest) == utf8_chars(body)
     invariant row.ending == ending and is_one_line(row.body())
     invariant row.is_covered_after(last_start)
 
-    size = first_grapheme_size(rest)
-    grapheme = rest[..size]
+    size = sizes.pop() else panic("the sizes add up to the line")
+    shown = rest[..size]
     proof utf8_chars_cut(rest, size)
-    chars = grapheme.char_list()
+    chars = shown.char_list()
     if chars.first_where(is_control) is some(char) {
       fail ControlCharacter { place: Place { row: number, column: row.cells.size }, char }
     }
 
     to_tab_stop = tab_width - row.cells.size % tab_width
-    width = if grapheme == "\t" { to_tab_stop } else { unicode.display_width(grapheme) }
+    width = if shown == "\t" { to_tab_stop } else { unicode.display_width(shown) }
     row.add(chars, width, edit last_start)
     rest = rest[size..]
   }
@@ -106,20 +108,6 @@ fn Row.add(edit self, take chars: List<Char>, width: Int, edit last_start: Int) 
 spec fn Row.is_covered_after(self, start: Int) -> Bool {
   every column, cell in @cells { column <= start or cell.is_empty() }
 }
-
-// Unicode joins a prefix, such as the Arabic number sign, to whatever follows it. Here it's kept
-// apart, unless that changes the width, since only a cell's first character is looked at for lines.
-fn first_grapheme_size(text: Str) -> Int {
-  whole = unicode.graphemes(text).first() else panic("the text isn't empty")
-  if whole.char_count() == 1 { return whole.size }
-
-  (size, _) = unicode.char_indices(whole).first_where(((_, char)) => not is_prefix(char))
-    else return whole.size
-  parted_width = unicode.display_width(whole[..size]) + unicode.display_width(whole[size..])
-  if size > 0 and parted_width == unicode.display_width(whole) { size } else { whole.size }
-}
-
-fn is_prefix(char: Char) -> Bool { unicode.grapheme_count("{char} ") == 1 }
 
 // A tab doesn't count, since it's known which column comes after one.
 pub fn is_control(char: Char) -> Bool { char != '\t' and unicode.category(char) is :control }
