@@ -257,3 +257,18 @@ test "what shows in its own columns has its own colors" with scenarios {
     _ = expect_fitted("--chars set.txt", "･^[91mﾟ^[0m\n", "･^[0;1;31;40mﾟ^[0m\n")
   })
 }
+
+test "a negated sign has no substitute, but is kept if the set has all of it" with scenarios {
+  with_tool(() => {
+    map = expect_fitted(
+      "",
+      "=\u{20e5} <\u{20d2} ≥\u{20d2} ≡\u{20e5} =\u{337} ~\u{338} \u{ff1d}\u{338}|\n"
+        + "0\u{338} o\u{337} a\u{336}=\u{336} ≠ ≤\n",
+      "? ? ? ? ? ? ? |\n0 o a= ? ≤\n",
+    )
+    expect map.starts_with("x x x x x x x .\n~ ~ ~~ x .\n")
+
+    write_file("set.txt", " ?=<\u{20e5}\n")
+    _ = expect_fitted("--chars set.txt", "=\u{20e5} <\u{20d2}\n", "=\u{20e5} ?\n")
+  })
+}
