@@ -65,15 +65,16 @@ test "a space's or a tab's foreground doesn't count, but an accent's does" {
   expect compare("^[38;5;51m{text}", text, only(text)) == "c       c"
 }
 
+// Above these there are only ideographs, invisible characters and private ones.
+fn visible_chars() -> List<Char> {
+  chars = List.filled_by(0x20000, code => code).filter_map(code => Char.of(u32(code)))
+  chars.filter(char => unicode.char_width(char) > 0)
+}
+
 // Returns every character that takes columns, and that Unicode joins to either side of this one.
 fn clinging_to(neighbor: Str) -> List<Text> {
-  // Above these there are only ideographs, invisible characters and private ones.
-  List.filled_by(0x20000, code => code).filter_map(code => {
-    char = try Char.of(u32(code))
-    clings =
-      unicode.char_width(char) > 0 and unicode.grapheme_count("{neighbor}{char}{neighbor}") < 3
-    if clings { "{char}" } else { none }
-  })
+  chars = visible_chars().map(char => "{char}")
+  chars.filter(char => unicode.grapheme_count("{neighbor}{char}{neighbor}") < 3)
 }
 
 fn expect_independent<E>(chars: [Text], neighbor: Str, convert: fn(Str) -> Text fails E) {
@@ -90,4 +91,15 @@ test "a character that takes columns is fitted and marked among others as it is 
   screen = page("ascii")
   expect_independent(chars, neighbor, art => fitted(art, screen))
   expect_independent(chars, neighbor, art => marked(art, screen))
+}
+
+test "every mathematical sign with a negating stroke is kept whole, or marked as missing" {
+  stroke = each("\u{337}", "\u{338}", "\u{20d2}", "\u{20e5}")
+  carried = each("{stroke}", "\u{301}{stroke}", "{stroke}\u{336}", "\u{fe00}{stroke}")
+  signs = visible_chars().filter(char => unicode.category(char) is :math_symbol)
+  art = signs.map(sign => "{sign}{carried}").join("\n")
+  all_but_stroke = "{Text.from_chars(signs)}?\u{301}\u{336}\u{fe00}"
+  expect fitted(art, only(all_but_stroke + stroke)) == art
+  expect fitted(art, only(all_but_stroke)).words().list().join("") == "?".repeat(signs.size)
+  expect marked(art, only(all_but_stroke)).words().list().join("") == "x".repeat(signs.size)
 }
