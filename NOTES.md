@@ -1,7 +1,8 @@
 # Notes
 
 ## Open questions
-None.
+- **Should `=` with U+0338 become `≠` in a set that has `≠` but not U+0338,** such as mac-roman? Taken as
+  no, since the ticket asks for one simple rule, by which such a sign has no substitute. It gives `?`.
 
 ## Rules that must always hold
 1. My picture keeps exactly its rows and columns.
@@ -47,7 +48,6 @@ None.
 - A lookalike isn't used where it would run into its neighbor, as ☝ would into a skin tone.
 - In a row that may keep a joiner after `ﾟ` or the like, a changed character never becomes one that the
   joiner could draw into an emoji.
-- A negated sign, such as ≠, has no substitute.
 - A code page is as Python has it, so cp437 has no ☺ or ► among its control codes. The target `pc`, in
   any mix of cases, is cp437 with those 32 symbols. They're text, and never lines.
 - With `--to pc --raw`, ○ ◙ ♪ ← get a substitute and a mark. Their bytes are the tab, LF, CR and ESC,

@@ -46,6 +46,11 @@ first column. So `(ﾟoﾟ)` gives `(?o?)` and `.x.x.`. An accent belongs to its
 as one picture, such as 👍🏽 or a flag, is one character. So is a malformed emoji that would take more
 columns if it were split.
 
+A negated sign has no substitute, so it's marked `x` unless the set has all of it. That means a sign such as
+≠, or a mathematical one (Unicode's category Sm) that carries U+0337, U+0338, U+20D2 or U+20E5. The rule goes
+no further: slashed letters, digits and punctuation, and anything struck out by U+0336 or another mark,
+come out plain.
+
 Below the map are lists of the broken joins, the names that weren't understood, the substitutes,
 anything with no width, such as a byte-order mark, that was dropped from the start of a row, and the
 colors that changed, as in `#ff8000  ->  #aa5500  3 cells`.
@@ -132,6 +137,9 @@ gaps, where there are only tests:
 Besides the right-hand column above:
 - That the command hands each step's result to the next, and writing the marks out as the map, with
   its lists. test/tangle.py checks the built program's files, on a large random tangle and on frames.
+- That each kind of error leaves the inputs' bytes alone (test/messages.py), and that streams which share
+  a file give it the art and then the map (test/streams.py).
+- That no negated sign comes out plain, for every mathematical sign with each of the four strokes.
 - That time grows in proportion to the art, for long borders, long rows and many color codes.
 - `--no-color`, and the color rules as a whole. test/colors.py compares the art and the map with a plain
   model, on random colored art, with and without `--ice`.

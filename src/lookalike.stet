@@ -74,6 +74,8 @@ pub fn find(cell: [Char], target: Target) -> Char? {
 }
 
 fn candidates(cell: [Char]) -> List<Char> {
+  if is_negated_sign(cell) { return [] }
+
   composed = unicode.nfc(Text.from_chars(cell)).char_list().first() else return []
   var found: List<Char> = [composed]
   if substitutes.get(composed) is some(choices) { found.extend(choices.char_list()) }
@@ -85,6 +87,12 @@ fn candidates(cell: [Char]) -> List<Char> {
 }
 
 const negating_slash = '\u{338}'
+
+// A slash on a letter or a digit is only a style.
+fn is_negated_sign(cell: [Char]) -> Bool {
+  cell.any(char => char == negating_slash or char is '\u{337}' | '\u{20d2}' | '\u{20e5}')
+    and unicode.category(cell[0]) is :math_symbol
+}
 
 // Takes off accents and type styles. It's none where that would mislead, as 1 for ½ or = for ≠.
 fn plain_form(char: Char) -> Char? {
