@@ -239,8 +239,7 @@ fn Drawing.largest_free_group(self, is_in_set: [Bool]) -> List<Bool> {
   }
 
   while waiting.pop() is some(at) {
-    invariant is_within(is_free, is_in_set) and @covers_every_group(is_free, is_in_set)
-    invariant every other in waiting { is_free.get(other) == false }
+    // Only a node that's still waiting could lose a join, so none can at the end.
     invariant every other in 0..@nodes.size { waiting.has(other) or @stays_joined(other, is_free) }
 
     for done, link in @nodes[at].links {

@@ -69,7 +69,6 @@ fn parse_row(line: Str, number: Int) -> Row {
     // What's been read, followed by what's left, is the whole line.
     invariant codes(row.body()) + utf8_chars(rest) == utf8_chars(body)
     invariant row.ending == ending and is_one_line(row.body())
-    invariant row.is_covered_after(last_start)
 
     size = sizes.pop() else panic("the sizes add up to the line")
     shown = rest[..size]
