@@ -48,7 +48,7 @@ columns if it were split.
 
 A negated sign has no substitute, so it's marked `x` unless the set has all of it. That means a sign such as
 ≠, or a mathematical one (Unicode's category Sm) that carries U+0337, U+0338, U+20D2 or U+20E5. The rule goes
-no further: slashed letters, digits and punctuation, and anything struck out by U+0336 or another mark,
+no further: slashed letters, digits and punctuation, and text struck out by U+0336 or another mark,
 come out plain.
 
 Below the map are lists of the broken joins, the names that weren't understood, the substitutes,
@@ -97,6 +97,7 @@ writing, so backgrounds keep their brightness. `--no-color` gives the art and ma
 
 ## How it works
 Python supplies the characters' names and the code pages, from a sandbox (src/python.py).
+src/character.stet finds where each character begins, and src/picture.stet lays them out in columns.
 src/shape.stet reads arms and weights from the names, and src/figure.stet finds what's connected.
 src/drawing.stet drafts each figure and improves it a stroke at a time. It avoids breaks first, then
 added or lost arms, and then changes of weight and style. That's a local search, so with an unusual
