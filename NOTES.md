@@ -1,9 +1,5 @@
 # Notes
 
-## Open questions
-- **Should `=` with U+0338 become `≠` in a set that has `≠` but not U+0338,** such as mac-roman? Taken as
-  no, since the ticket asks for one simple rule, by which such a sign has no substitute. It gives `?`.
-
 ## Rules that must always hold
 1. My picture keeps exactly its rows and columns.
 2. It comes out in characters that my screen has and color codes that it knows, and no others.
@@ -15,7 +11,8 @@
 7. Color never changes the drawing: with the codes taken out, I get exactly what my uncolored art gives,
    with the same breaks marked.
 8. Nothing vanishes: a character whose two colors differed still has two that differ.
-9. When one of the PC's 32 symbols is written with `--raw`, it gets the very byte that the PC has for it.
+9. When one of the PC's 32 symbols is written with `--to pc --raw`, it gets the very byte that the PC has
+   for it. In another code page, such as cp850, ¶ and § get that page's bytes.
 10. Line characters that the set has are never changed if they could be put back as drawn, singly or
     together, without breaking a join.
 11. A character that shows in its own columns is kept, or is marked in its own first column.
@@ -45,6 +42,7 @@
   character, such as the joiner in an emoji, would change the row's width.
 - Line endings, LF or CR LF, are kept as they are, and don't have to be in the set.
 - The set has to include a space. What has no substitute becomes `?`, or a space if there's no `?`.
+- `=` with U+0338 gives `?` even in a set that has `≠`, such as mac-roman.
 - A lookalike isn't used where it would run into its neighbor, as ☝ would into a skin tone.
 - In a row that may keep a joiner after `ﾟ` or the like, a changed character never becomes one that the
   joiner could draw into an emoji.
