@@ -79,6 +79,7 @@ test "--raw replaces a symbol whose byte would move a column, end a row or begin
     map = expect_fitted("--to pc --raw --out nfo", art, "")
     expect read_file_bytes("nfo") == concat([[0xf8], "a\tb?c?\n\u{11}[31m\u{1b}[1m\u{1a}\r\n"])
     expect map.starts_with("~.      .x.x\n~.....\n\n")
+    expect expect_fitted("--to pc --raw", "◙♪←♫|\n", "??\u{11}\u{e}|\n").starts_with("xx~..\n")
   })
 }
 
@@ -104,6 +105,29 @@ test "the help tells of pc" with scenarios {
 
 // Characters, and their marks on the map.
 
+test "a broken join is listed with both of its cells" with scenarios {
+  with_tool(() => {
+    write_file("set.txt", " ─?\n")
+    expect expect_fitted("--chars set.txt", "── │\n   │\n", "── ?\n   ?\n")
+      .contains("row 1, column 4 to row 2, column 4")
+  })
+}
+
+test "a diagonal gets a lookalike, and its name is listed" with scenarios {
+  with_tool(() => {
+    expect expect_fitted("", "\u{2571}\u{2572}╳\n", "/\\X\n")
+      .contains("U+2573 BOX DRAWINGS LIGHT DIAGONAL CROSS")
+  })
+}
+
+test "a row keeps its columns and its ending, and a dropped byte-order mark is listed"
+    with scenarios {
+  with_tool(() => {
+    write_file("set.txt", " ?|\n")
+    expect expect_fitted("--chars set.txt", "\u{feff}猫\t┃\r\n", "?       |\r\n").contains("U+FEFF")
+  })
+}
+
 test "what shows in its own columns has its own substitute and mark" with scenarios {
   with_tool(() => {
     expect expect_fitted("", "(ﾟoﾟ)\n", "(?o?)\n").starts_with(".x.x.\n")
@@ -111,6 +135,14 @@ test "what shows in its own columns has its own substitute and mark" with scenar
       .starts_with("s...s\n.xx~.\ns...s\n")
     expect expect_fitted("", "a 🏽 b\n👍🏽🇫🇮e\u{301}|\n", "a ?  b\n? ? é|\n")
       .starts_with(". x  .\nx x ~.\n")
+  })
+}
+
+test "a lookalike is given up only in the row where a joiner could reach it" with scenarios {
+  with_tool(() => {
+    write_file("set.txt", " ?|☝Ⓜﾟ\u{200d}\n")
+    expect expect_fitted("--chars set.txt", "ⓜ|\n☝ﾟ\u{200d}ⓜ|\n", "Ⓜ|\n☝ﾟ\u{200d}?|\n")
+      .starts_with("~.\n..x.\n")
   })
 }
 
@@ -126,6 +158,12 @@ test "a negated sign has no substitute, but is kept if the set has all of it" wi
 
     write_file("set.txt", " ?=<\u{20e5}\n")
     _ = expect_fitted("--chars set.txt", "=\u{20e5} <\u{20d2}\n", "=\u{20e5} ?\n")
+  })
+}
+
+test "= with a stroke doesn't become ≠, even in a set that has it" with scenarios {
+  with_tool(() => {
+    expect expect_fitted("--to mac-roman", "=\u{338} ≠\n", "? ≠\n").starts_with("x .\n")
   })
 }
 
@@ -238,6 +276,9 @@ test "bad input is refused with a reason" with scenarios {
       == refusal("row 1, column 2 has the control character U+001A")
     expect run_command("art --chars set --to ascii").stderr.contains("not both")
     expect run_command("art --chars set --raw").stderr.contains("--raw needs a code page")
+    write_file("set.txt", " +-|\n")
+    expect run_command("--chars set.txt --raw", input: "┌─┐\n")
+      == refusal("--raw needs a code page, and --chars has none (see --help)")
   })
 }
 
@@ -278,6 +319,10 @@ test "an input is never overwritten" with scenarios {
     expect run_command("art --chars set --out set") == refusal("an output would overwrite an input")
     expect run_command("art --map art") == refusal("an output would overwrite an input")
     expect read_file("art") == frame
+
+    write_file("a", "┏━┓\n")
+    expect run_command("a --out ./a") == refusal("an output would overwrite an input")
+    expect read_file("a") == "┏━┓\n"
   })
 }
 
