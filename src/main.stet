@@ -3,16 +3,15 @@
 import cli
 import io
 import system
-import ./code_page { CodePage }
+import ./charset { Charset }
 import ./color_code
 import ./colored { Colored }
 import ./coloring { Coloring }
+import ./failure { Failure }
 import ./fit
 import ./glossary { Glossary }
 import ./marks { Comparison }
-import ./pc
 import ./report
-import ./target { Target }
 
 // Fits Unicode text art into an old character set, keeping its lines joined.
 data Options {
@@ -35,9 +34,6 @@ Options is cli.Cli {
 }
 
 const default_code_page = "cp437"
-
-// Each case holds the message for the user.
-type Failure = bad_input(Text) | write_failed(Text)
 
 // As a `where` on Options, a conflict would be reported without knowing which files are inputs.
 fn refuse_conflicts(options: Options) {
@@ -67,40 +63,12 @@ fn read_art(options: Options) -> Colored {
   if options.no_color { Colored { ..art, codes: [] } } else { art }
 }
 
-// Returns the code page too, if that's where the target comes from.
-fn read_target(options: Options) -> (Target, CodePage?) {
+fn read_charset(options: Options) -> Charset {
   if options.chars is some(file) {
-    listed = read_text(file.path(), "the character set")
-    return (target_of(listed.trim_prefix("\u{feff}").char_list()), none)
+    return Charset.listed(read_text(file.path(), "the character set"))
   }
 
-  name = options.to else default_code_page
-  if name.equals_no_case_ascii("pc") { return pc_target(options.raw) }
-
-  page =
-    CodePage.named(name) else fail Failure.bad_input("\"{name}\" isn't a single-byte code page")
-  (target_of(page.chars()), page)
-}
-
-// UTF-8 can write all the symbols, but a raw file only those that have a byte to themselves.
-fn pc_target(is_raw: Bool) -> (Target, CodePage?) {
-  cp437 = CodePage.named("cp437") else panic("Python has cp437")
-  page = cp437.with_pc_symbols()
-  var chars = page.chars()
-  if not is_raw { chars.extend(pc.symbols.map(((symbol, _)) => symbol)) }
-  (target_of(chars), page)
-}
-
-fn target_of(chars: [Char]) -> Target {
-  Target.from_chars(chars) else fail Failure.bad_input("the character set has to include a space")
-}
-
-fn encode(fitted: Colored, page: CodePage?) -> List<u8> {
-  some(known) = page else return fitted.text().into_bytes()
-
-  // Everything else in a fitted picture came from the code page.
-  known.encode(fitted.chars())
-    else panic("each of Python's code pages can write line endings and color codes")
+  Charset.named(options.to else default_code_page, options.raw)
 }
 
 // These lead to the files that the standard streams are redirected to or from.
@@ -177,17 +145,15 @@ fn run(options: Options) {
 
   refuse_shared_output(options)
 
-  (screen, page) = read_target(options)
+  charset = read_charset(options)
+  screen = charset.target
   art = read_art(options)
   known = Glossary.look_up(art.picture.chars() + screen.chars.keys())
   fitted = fit.fit(art.picture, screen, known)
   colors = Coloring(art, options.ice)
   compromises =
     report.write(Comparison { art: art.picture, fitted, colors, target: screen, glossary: known })
-  write(
-    options.out_file(),
-    encode(colors.apply(art, fitted), if options.raw { page } else { none }),
-  )
+  write(options.out_file(), charset.encode(colors.apply(art, fitted)))
 
   // Two names for a new file can only be compared now that it exists.
   refuse_shared_output(options)
