@@ -6,12 +6,9 @@ import system
 import ./charset { Charset }
 import ./color_code
 import ./colored { Colored }
-import ./coloring { Coloring }
+import ./conversion { Conversion }
 import ./failure { Failure }
-import ./fit
-import ./glossary { Glossary }
-import ./marks { Comparison }
-import ./report
+import ./glossary
 
 // Fits Unicode text art into an old character set, keeping its lines joined.
 data Options {
@@ -146,14 +143,9 @@ fn run(options: Options) {
   refuse_shared_output(options)
 
   charset = read_charset(options)
-  screen = charset.target
-  art = read_art(options)
-  known = Glossary.look_up(art.picture.chars() + screen.chars.keys())
-  fitted = fit.fit(art.picture, screen, known)
-  colors = Coloring(art, options.ice)
-  compromises =
-    report.write(Comparison { art: art.picture, fitted, colors, target: screen, glossary: known })
-  write(options.out_file(), charset.encode(colors.apply(art, fitted)))
+  converted = Conversion(read_art(options), charset.target, options.ice)
+  compromises = converted.map()
+  write(options.out_file(), charset.encode(converted.into_output()))
 
   // Two names for a new file can only be compared now that it exists.
   refuse_shared_output(options)
