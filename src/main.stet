@@ -3,76 +3,10 @@
 import cli
 import io
 import system
-import ./charset { Charset }
-import ./color_code
-import ./colored { Colored }
 import ./conversion { Conversion }
 import ./failure { Failure }
-import ./glossary
-
-// Fits Unicode text art into an old character set, keeping its lines joined.
-data Options {
-  art: cli.FileOrDash?,  // the art, in UTF-8 (default: standard input)
-  to: Text?,             // cp437 (default), pc (cp437 with ☺ ♥ ►), cp850, koi8-r, ascii, etc.
-  chars: cli.File?,      // fit to the characters in a UTF-8 file instead
-  raw: Bool,             // write the code page's own bytes, and not UTF-8
-  ice: Bool,             // the color code 5 brightens the background, and doesn't blink
-  no_color: Bool,        // leave out every color code
-  out: cli.File?,        // write the art here (default: standard output)
-  map: cli.File?,        // write the map of compromises here (default: standard error)
-}
-
-Options is cli.Cli {
-  art as "ART",
-  to as "-t --to CODE_PAGE",
-  chars as "--chars FILE",
-  out as "-o --out FILE",
-  map as "-m --map FILE"
-}
-
-const default_code_page = "cp437"
-
-// As a `where` on Options, a conflict would be reported without knowing which files are inputs.
-fn refuse_conflicts(options: Options) {
-  if options.chars is none { return }
-  if options.to is not none {
-    fail Failure.bad_input("give --to or --chars, but not both (see --help)")
-  }
-
-  if options.raw {
-    fail Failure.bad_input("--raw needs a code page, and --chars has none (see --help)")
-  }
-}
-
-fn read_text(path: Path?, what: Str) -> Text {
-  bytes = io.reader_or_stdin(path).read_all() catch e { fail Failure.bad_input("{e}") }
-  bytes.into_text() else fail Failure.bad_input("{what} isn't UTF-8")
-}
-
-fn read_art(options: Options) -> Colored {
-  text = read_text(options.art?.path(), "the art")
-  art = Colored.parse(text) catch e {
-    problem = "{e.place} has the control character {glossary.code_point(e.char)}"
-    hint = if e.char == color_code.escape { ", which doesn't begin a known color code" } else { "" }
-    fail Failure.bad_input(problem + hint)
-  }
-
-  if options.no_color { Colored { ..art, codes: [] } } else { art }
-}
-
-fn read_charset(options: Options) -> Charset {
-  if options.chars is some(file) {
-    return Charset.listed(read_text(file.path(), "the character set"))
-  }
-
-  Charset.named(options.to else default_code_page, options.raw)
-}
-
-// These lead to the files that the standard streams are redirected to or from.
-fn Options.art_file(self) -> Path { @art?.path() else "/dev/stdin" }
-fn Options.out_file(self) -> Path { @out?.path() else "/dev/stdout" }
-fn Options.map_file(self) -> Path { @map?.path() else stderr_file() }
-fn stderr_file() -> Path { "/dev/stderr" }
+import ./input
+import ./options { Options, stderr_file }
 
 // A device such as /dev/null doesn't count, since it has nothing to overwrite.
 fn is_one_file(one: Path, other: Path) -> Bool {
@@ -133,17 +67,17 @@ fn run(options: Options) {
       and refuse_same_file(options.chars?.path(), options.map_file(), _) returned _
   }
 
-  refuse_conflicts(options)
+  options.refuse_conflicts()
   for output in [options.out_file(), options.map_file()] {
-    for input in [options.art_file(), options.chars?.path()] {
-      refuse_same_file(input, output, "an output would overwrite an input")
+    for source in [options.art_file(), options.chars?.path()] {
+      refuse_same_file(source, output, "an output would overwrite an input")
     }
   }
 
   refuse_shared_output(options)
 
-  charset = read_charset(options)
-  converted = Conversion(read_art(options), charset.target, options.ice)
+  charset = input.read_charset(options)
+  converted = Conversion(input.read_art(options), charset.target, options.ice)
   compromises = converted.map()
   write(options.out_file(), charset.encode(converted.into_output()))
 
