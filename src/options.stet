@@ -39,3 +39,7 @@ pub fn Options.art_file(self) -> Path { @art?.path() else "/dev/stdin" }
 pub fn Options.out_file(self) -> Path { @out?.path() else "/dev/stdout" }
 pub fn Options.map_file(self) -> Path { @map?.path() else stderr_file() }
 pub fn stderr_file() -> Path { "/dev/stderr" }
+
+pub fn Options.input_files(self) -> List<Path> {
+  if @chars is some(file) { [@art_file(), file.path()] } else { [@art_file()] }
+}
