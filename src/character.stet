@@ -1,4 +1,5 @@
-// Splits text into the characters that show in columns of their own.
+// Splits text into the characters that show in columns of their own, and says how a Char behaves
+// among others.
 import unicode
 
 pub const joiner = '\u{200d}'
@@ -35,12 +36,16 @@ fn split(grapheme: Str) -> List<Str> {
   parts.push(grapheme[start..])
   if parts.sum(unicode.display_width) == unicode.display_width(grapheme) { return parts }
 
-  // A stray character is tangled up in an emoji. Splitting those would add columns to the row.
-  rest = parts[(parts.find_last_where(is_widened) else panic("only emoji share columns")) + 1..]
+  // A stray character is tangled up in an emoji. Splitting those would add columns to the row, so
+  // only the parts after the emoji's end are split off.
+  emoji_end = parts.find_last_where(is_wider_than_first_char) else panic("only emoji share columns")
+  rest = parts[emoji_end + 1..]
   [grapheme[..grapheme.size - rest.sum(part => part.size)]] + rest
 }
 
-fn is_widened(part: Str) -> Bool {
+// Only a piece of an emoji adds columns to the Char before it, as U+FE0F does to ♥, or a joiner and
+// 💻 do to ﾟ.
+fn is_wider_than_first_char(part: Str) -> Bool {
   unicode.display_width(part) > unicode.char_width(part.char_list()[0])
 }
 
@@ -55,8 +60,15 @@ fn continues_emoji(before: Str, char: Char) -> Bool {
 
 fn is_flag_letter(char: Char) -> Bool { char is '\u{1f1e6}'..='\u{1f1ff}' }
 
+pub fn is_invisible(char: Char) -> Bool {
+  unicode.is_default_ignorable(char) and unicode.char_width(char) == 0
+}
+
+// The next two ask Unicode's rules for graphemes by trial, so they agree with the rules by which
+// `sizes` splits a row. 👩 and 💻 stand for any two emoji, since those rules treat them all alike.
+
 // Says whether a joiner can make one picture of this and another emoji.
 pub fn is_pictograph(char: Char) -> Bool { unicode.grapheme_count("{char}{joiner}💻") == 1 }
 
-// Says whether a joiner reaches back past this, to an emoji that's before it.
+// Says whether a joiner reaches back past this, as it does past ﾟ, to an emoji that's before it.
 pub fn is_bridge(char: Char) -> Bool { unicode.grapheme_count("👩{char}{joiner}💻") == 1 }

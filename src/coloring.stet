@@ -1,5 +1,6 @@
 // The colors of each cell, as they were drawn and as the old screen will show them.
 import unicode
+import ./character
 import ./color { Color, Look, ScreenLook }
 import ./color_code { Code }
 import ./colored { Colored }
@@ -34,7 +35,7 @@ pub fn Paint.changes(self, cell: [Char]) -> List<Change> {
 
 // A space that carries an accent doesn't count, since its foreground shows.
 pub fn is_space(cell: [Char]) -> Bool {
-  cell.all(char => char is ' ' | '\t' or fit.is_invisible(char))
+  cell.all(char => char is ' ' | '\t' or character.is_invisible(char))
 }
 
 // A column that a wide character or a tab covers has that character's paint.

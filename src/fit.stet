@@ -149,7 +149,7 @@ fn keep(before: [Cell], cell: Cell, after: [Cell], target: Target, is_bridged: B
   claim if result is some(kept) { target.has_all(kept) and keeps_width(cell, kept) }
 
   if target.has_all(cell) { return cell }
-  if not cell.all(char => target.has(char) or is_invisible(char)) { return none }
+  if not cell.all(char => target.has(char) or character.is_invisible(char)) { return none }
   if is_bridged and is_joinable(cell) { return none }
 
   // Dropping a joiner can split one emoji, and dropping a zero-width space can merge two.
@@ -165,10 +165,6 @@ fn width(chars: [Char]) -> Int { unicode.display_width(Text.from_chars(chars)) }
 
 fn takes_same_columns(one: Cell, other: Cell) -> Bool {
   one == other or (one.has('\t') == other.has('\t') and width(one) == width(other))
-}
-
-pub fn is_invisible(char: Char) -> Bool {
-  unicode.is_default_ignorable(char) and unicode.char_width(char) == 0
 }
 
 fn substitute(before: [Cell], cell: Cell, after: [Cell], target: Target, is_bridged: Bool) -> Char {
