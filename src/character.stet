@@ -60,6 +60,8 @@ fn continues_emoji(before: Str, char: Char) -> Bool {
 
 fn is_flag_letter(char: Char) -> Bool { char is '\u{1f1e6}'..='\u{1f1ff}' }
 
+pub fn width(chars: [Char]) -> Int { unicode.display_width(Text.from_chars(chars)) }
+
 pub fn is_invisible(char: Char) -> Bool {
   unicode.is_default_ignorable(char) and unicode.char_width(char) == 0
 }

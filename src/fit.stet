@@ -6,6 +6,7 @@ import ./character
 import ./drawing
 import ./glossary { Glossary }
 import ./lookalike
+import ./neighbors { Neighbors }
 import ./palette { Piece }
 import ./picture { Cell, Picture, Place, Row }
 import ./target { Target }
@@ -23,7 +24,8 @@ spec fn same_layout(first: Row, second: Row) -> Bool {
 // A tab's columns aren't in its `width`, since they depend on where it is.
 spec fn keeps_width(original: Cell, fitted: Cell) -> Bool {
   fitted == original
-    or (fitted.has('\t') == original.has('\t') and width(fitted) == width(original))
+    or (fitted.has('\t') == original.has('\t')
+      and character.width(fitted) == character.width(original))
 }
 
 // A cell either keeps its width, and so the columns that it covers, or becomes a character that's
@@ -110,82 +112,48 @@ fn fit_row(
     }
   }
 
-  is_bridged = has_bridge(original, target)
+  neighbors = Neighbors(original, target)
   var cells = List<Cell>()
   for column, cell in original.cells {
     piece = choices.get(Place { row, column }).map(choice => pieces[choice].char)
-    after = original.cells[column + 1..]
     if cell.is_empty() {
       // Substitutes are one column wide, so spaces fill what a replaced character covered.
       is_covered = column == 0 or takes_same_columns(cells[column - 1], original.cells[column - 1])
       cells.push(if is_covered { [] } else { [' '] })
     } else if (piece is none or piece == cell[0])
-        and keep(cells, cell, after, target, is_bridged) is some(kept) {
+        and keep(cell, target, neighbors, cells) is some(kept) {
       cells.push(kept)
     } else {
-      cells.push([piece else substitute(cells, cell, after, target, is_bridged)])
+      cells.push([piece else substitute(cell, target, neighbors, cells)])
     }
   }
 
   Row { lead: original.lead.filter(char => target.has(char)), cells, ending: original.ending }
 }
 
-// Says whether a joiner that may be kept could join emoji that aren't neighbors. A changed cell is
-// only tried against its neighbors, so in such a row it mustn't be anything that could take part.
-fn has_bridge(row: Row, target: Target) -> Bool {
-  target.has(character.joiner)
-    and row.cells.any(
-      cell => cell.has(character.joiner) and target.has(cell[0]) and character.is_bridge(cell[0])
-    )
-}
-
-fn is_joinable(cell: [Char]) -> Bool {
-  cell.any(character.is_pictograph) or character.is_bridge(cell[0])
-}
-
 // Returns the cell without any invisible characters that the target lacks, if the rest can stay.
-fn keep(before: [Cell], cell: Cell, after: [Cell], target: Target, is_bridged: Bool) -> Cell? {
+fn keep(cell: Cell, target: Target, neighbors: Neighbors, done: [Cell]) -> Cell? {
   claim if target.has_all(cell) { result == cell }
   claim if result is some(kept) { target.has_all(kept) and keeps_width(cell, kept) }
 
   if target.has_all(cell) { return cell }
   if not cell.all(char => target.has(char) or character.is_invisible(char)) { return none }
-  if is_bridged and is_joinable(cell) { return none }
 
-  // Dropping a joiner can split one emoji, and dropping a zero-width space can merge two.
   rest = cell.filter(char => target.has(char))
-  left = before.last_where(other => not other.is_empty()) else []
-  right = after.first_where(other => not other.is_empty()) else []
-  is_in_place =
-    takes_same_columns(rest, cell) and width(left + rest + right) == width(left + cell + right)
-  if is_in_place { rest } else { none }
+  if takes_same_columns(rest, cell) and neighbors.allow_trimming(done, rest) { rest } else { none }
 }
-
-fn width(chars: [Char]) -> Int { unicode.display_width(Text.from_chars(chars)) }
 
 fn takes_same_columns(one: Cell, other: Cell) -> Bool {
-  one == other or (one.has('\t') == other.has('\t') and width(one) == width(other))
+  one == other
+    or (one.has('\t') == other.has('\t') and character.width(one) == character.width(other))
 }
 
-fn substitute(before: [Cell], cell: Cell, after: [Cell], target: Target, is_bridged: Bool) -> Char {
+fn substitute(cell: Cell, target: Target, neighbors: Neighbors, done: [Cell]) -> Char {
   claim target.has(result) and unicode.char_width(result) == 1
 
-  if lookalike.find(cell, target) is some(char)
-      and not (is_bridged and is_joinable([char]))
-      and stands_apart(before, char, after, target) {
+  if lookalike.find(cell, target) is some(char) and neighbors.allow_substitute(done, char) {
     return char
   }
 
   target.placeholder()
-}
-
-// A character can run into a neighbor to make one emoji, as ☝ does into a skin tone, and the row
-// would then lose a column. What the set lacks won't be there to run into.
-fn stands_apart(before: [Cell], char: Char, after: [Cell], target: Target) -> Bool {
-  left = Text.from_chars(before.last_where(cell => not cell.is_empty()) else [])
-  next = after.first() else []
-  right = if next is [first, ..] and target.has(first) { Text.from_chars(next) } else { "" }
-  (joined, spaced) = ("{left}{char}{right}", "{left} {right}")
-  unicode.display_width(joined) == unicode.display_width(spaced)
-    and character.sizes(joined).size == character.sizes(spaced).size
 }

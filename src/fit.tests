@@ -49,6 +49,15 @@ test "a substitute doesn't run into its neighbor to make one emoji" {
   expect fitted("♥\u{fe0f}|", only("♥|?")) == "♥ |"
 }
 
+test "a trimmed cell is tried against the next character as it was drawn" {
+  expect fitted("👩\u{200b}🏽|", only("👩|?")) == "? ? |"
+}
+
+test "a substitute isn't tried against what its padding keeps off, or what the set lacks" {
+  expect fitted("☝\u{fe0f}\u{200b}🏽|", only("☝🏽|?")) == "☝ 🏽|"
+  expect fitted("☝\u{200b}🏽|", only("☝|?")) == "☝? |"
+}
+
 // Characters that Unicode may join to a neighbor, or that keep two of those apart.
 const clinging = "☝🏽ⓜⓂ🇦\t\u{200b}\u{200d}\u{fe0f}\u{d4e}".char_list()
 
