@@ -2,14 +2,14 @@
 import random
 import ./figure
 import ./glossary { Glossary }
-import ./palette { Cost }
+import ./line_piece { Cost }
 import ./picture { Picture }
 import ./samples { BoxCode, boxes, fitted, glossary_for, only, page }
 import ./shape { Shape, Weight }
 import ./target { Target }
 
-// A plain model of a small picture, which shares only `palette.distance` with the search. The cells
-// are in reading order.
+// A plain model of a small picture, which shares only `line_piece.distance` with the search. The
+// cells are in reading order.
 data Grid { width: Int, cells: List<Shape> }
 
 fn comes_apart(before: [Weight?; 2], after: [Weight?; 2]) -> Bool {
@@ -21,7 +21,7 @@ fn comes_apart(before: [Weight?; 2], after: [Weight?; 2]) -> Bool {
 fn Grid.next_cost(self, drawn: [Shape], lines: Shape) -> Cost {
   at = drawn.size
   (left, above) = (at - 1, at - @width)
-  var cost = palette.distance(@cells[at], lines)
+  var cost = line_piece.distance(@cells[at], lines)
   if at % @width > 0
       and comes_apart([@cells[left].right, @cells[at].left], [drawn[left].right, lines.left]) {
     cost.breaks += 1

@@ -9,7 +9,8 @@ pub data Colored { picture: Picture, codes: List<Code> }
 pub fn Colored.parse(text: Str) -> Colored {
   // Nothing is lost, added or moved.
   claim if succeeds {
-    picture.codes(color_code.woven(result.picture.written(), result.codes)) == utf8_chars(text)
+    picture.code_points(color_code.woven(result.picture.written(), result.codes))
+      == utf8_chars(text)
   }
 
   // Uncolored art needn't be copied a character at a time.

@@ -19,15 +19,15 @@ fn Paint.new(current: Pen, has_ice: Bool) -> Paint {
   Paint { drawn, fitted: drawn.fit(has_ice) }
 }
 
-pub data Change { from: Color, to: Color }
+pub data ColorChange { from: Color, to: Color }
 
 // Returns each change to a character's colors once, with its foreground's first.
-pub fn Paint.changes(self, cell: [Char]) -> List<Change> {
+pub fn Paint.changes(self, cell: [Char]) -> List<ColorChange> {
   if cell.is_empty() { return [] }
 
-  front = Change { from: @drawn.foreground, to: color.screen_colors[@fitted.foreground] }
-  back = Change { from: @drawn.background, to: color.screen_colors[@fitted.background] }
-  var changes = List<Change>()
+  front = ColorChange { from: @drawn.foreground, to: color.screen_colors[@fitted.foreground] }
+  back = ColorChange { from: @drawn.background, to: color.screen_colors[@fitted.background] }
+  var changes = List<ColorChange>()
   if front.from != front.to and not is_space(cell) { changes.push(front) }
   if back.from != back.to { changes.push_unique(back) }
   changes
@@ -124,7 +124,7 @@ pub proof fn fitting_text_is_unchanged(
       and fit.is_showable(parts.0, target)
       and Colored.parse(text) returns art
       and colors.apply(art, fit.fit(art.picture, target, glossary)).text() returns output {
-    fit.same_codes(art.picture.written(), parts.0)
+    fit.same_code_points(art.picture.written(), parts.0)
     fit.showable_art_fits(art.picture, target)
     unicode.utf8_round_trips_text(text)
     unicode.utf8_round_trips_text(output)

@@ -1,7 +1,7 @@
 // Chooses the pieces for each figure together, so that its lines still join.
 import ./figure { Link, Node }
 import ./glossary { Glossary }
-import ./palette { Cost, Piece }
+import ./line_piece { Cost, Piece }
 import ./picture { Picture, Place }
 import ./shape { Shape, Side, Weight }
 import ./target { Target }
@@ -25,7 +25,7 @@ pub fn choose_pieces(
 
     var drawing = first_draft(nodes, pieces)
     drawing.improve()
-    drawing.put_back(nodes.map(node => palette.find(art.cell(node.place)[0], pieces)))
+    drawing.put_back(nodes.map(node => line_piece.find(art.cell(node.place)[0], pieces)))
     for at, node in nodes { choices[node.place] = drawing.chosen[at] }
   }
 
@@ -54,7 +54,7 @@ fn first_draft(nodes: [Node], pieces: [Piece]) -> Drawing {
   var best = Drawing {
     nodes,
     pieces,
-    chosen: nodes.map(node => palette.nearest(node.shape, pieces)),
+    chosen: nodes.map(node => line_piece.nearest(node.shape, pieces)),
   }
 
   if best.cost().breaks == 0 { return best }
@@ -70,7 +70,7 @@ fn first_draft(nodes: [Node], pieces: [Piece]) -> Drawing {
 fn nearest_in(weight: Weight, node: Node, pieces: [Piece]) -> Int {
   pieces.find_min_by(piece => {
     misfits = node.links.count(link => not offers(piece.shape.arm(link.side), weight))
-    (misfits, palette.distance(node.shape, piece.shape))
+    (misfits, line_piece.distance(node.shape, piece.shape))
   }) else panic("there's a placeholder")
 }
 
@@ -86,7 +86,7 @@ fn Drawing.breaks(self, link: Link, lines: Shape) -> Bool {
 fn Drawing.cost_as(self, at: Int, lines: Shape) -> Cost {
   node = @nodes[at]
   Cost {
-    ..palette.distance(node.shape, lines),
+    ..line_piece.distance(node.shape, lines),
     breaks: node.links.count(link => @breaks(link, lines)),
   }
 }
@@ -98,8 +98,8 @@ fn Drawing.cost(self) -> Cost {
   total
 }
 
-// A node's position and a piece's.
-type Change = (Int, Int)
+// A piece that's tried at a node, as the node's position and the piece's.
+type Attempt = (Int, Int)
 
 // Every cell of a long line suggests the same change to all of it, so a round stops trying a change
 // after this many failures. That keeps a round's failed work in proportion to the figure's size.
@@ -131,7 +131,7 @@ fn Drawing.try_each_node(edit self, edit steps_left: Size) -> Bool {
     <= old steps_left - steps_left
   claim if result { steps_left < old steps_left }
 
-  var failures = Map<Change, Int>(), has_improved = false
+  var failures = Map<Attempt, Int>(), has_improved = false
   for at in 0..@nodes.size {
     if steps_left == 0 { return false }
 
@@ -150,11 +150,11 @@ fn Drawing.try_each_node(edit self, edit steps_left: Size) -> Bool {
 // Returns the pieces that are nearer to the original or would mend a break, nearest first.
 fn Drawing.promising_pieces(self, at: Int) -> List<Int> {
   node = @nodes[at]
-  current = palette.distance(node.shape, @shape(at))
+  current = line_piece.distance(node.shape, @shape(at))
   broken = node.links.filter(link => @breaks(link, @shape(at)))
   var found = List<(Cost, Int)>()
   for position, piece in @pieces {
-    distance = palette.distance(node.shape, piece.shape)
+    distance = line_piece.distance(node.shape, piece.shape)
     may_mend = broken.any(link => piece.shape.arm(link.side) is not none)
     if distance < current or may_mend { found.push((distance, position)) }
   }
@@ -168,7 +168,7 @@ fn Drawing.try_change(
   edit self,
   start: Int,
   piece: Int,
-  edit failures: Map<Change, Int>,
+  edit failures: Map<Attempt, Int>,
   edit steps_left: Size,
 ) -> Bool {
   claim Drawing.best_match.calls.size + steps_left <= old steps_left

@@ -67,7 +67,7 @@ test "a spare arm is better than a break" { expect fitted("┌─┐\n└─┘"
 test "improving never makes a figure worse" (rows: List<List<BoxCode>>, set: List<BoxCode>) {
   screen = only(boxes(set))
   known = glossary_for(tangle(rows), screen)
-  pieces = palette.pieces_of(screen, known)
+  pieces = line_piece.pieces_of(screen, known)
   for nodes in figure.find_all(Picture.parse(tangle(rows)), known) {
     var drawing = first_draft(nodes, pieces)
     draft_cost = drawing.cost()

@@ -7,7 +7,7 @@ import ./drawing
 import ./glossary { Glossary }
 import ./lookalike
 import ./neighbors { Neighbors }
-import ./palette { Piece }
+import ./line_piece { Piece }
 import ./picture { Cell, Picture, Place, Row }
 import ./target { Target }
 
@@ -66,7 +66,7 @@ pub fn fit(art: Picture, target: Target, glossary: Glossary) -> Picture {
 
   if fits(art, target) { return art }
 
-  pieces = palette.pieces_of(target, glossary)
+  pieces = line_piece.pieces_of(target, glossary)
   choices = drawing.choose_pieces(art, target, glossary, pieces)
   var rows = List<Row>()
   for at, row in art.rows { rows.push(fit_row(row, at, target, pieces, choices)) }

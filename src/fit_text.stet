@@ -22,7 +22,7 @@ pub proof fn fitted_text_is_showable(art: Picture, target: Target, glossary: Glo
   }
 
   if fit(art, target, glossary) returns fitted and fitted.text().char_list() returns output {
-    same_codes(fitted.written(), output)
+    same_code_points(fitted.written(), output)
     fitting_art_is_showable(fitted, target)
   }
 }
@@ -31,8 +31,8 @@ pub spec fn is_showable(chars: [Char], target: Target) -> Bool {
   every char in chars { target.chars.has(char) or char is '\r' | '\n' }
 }
 
-pub proof fn same_codes(first: [Char], second: [Char]) {
-  require picture.codes(first) == picture.codes(second)
+pub proof fn same_code_points(first: [Char], second: [Char]) {
+  require picture.code_points(first) == picture.code_points(second)
   claim first == second
 }
 

@@ -1,6 +1,6 @@
 // Finds the compromises by comparing two pictures, so it takes nothing on trust from the search.
 import ./color
-import ./coloring { Change, Coloring }
+import ./coloring { ColorChange, Coloring }
 import ./figure
 import ./glossary { Glossary }
 import ./lookalike
@@ -77,7 +77,7 @@ spec fn Comparison.keeps_colors(self, row: Int, column: Int) -> Bool {
       or coloring.is_space(@art.rows[row].cells[column]))
 }
 
-pub fn Comparison.color_changes(self, place: Place) -> List<Change> {
+pub fn Comparison.color_changes(self, place: Place) -> List<ColorChange> {
   paint = @colors.rows[place.row][place.column]
   paint.changes(@art.cell(place))
 }

@@ -30,14 +30,15 @@ pub data ControlCharacter { place: Place, char: Char }
 
 pub fn Picture.parse(text: Str) -> Picture {
   // Nothing is lost, added or moved, and line endings are only at the ends of rows.
-  claim if succeeds { codes(result.written()) == utf8_chars(text) }
+  claim if succeeds { code_points(result.written()) == utf8_chars(text) }
   claim if succeeds {
     every row in result.rows { is_one_line(row.body()) }
   }
 
   var rows = List<Row>(), rest = text
   while not rest.is_empty() {
-    invariant codes(rows.flat_map(row => row.written())) + utf8_chars(rest) == utf8_chars(text)
+    invariant code_points(rows.flat_map(row => row.written())) + utf8_chars(rest)
+      == utf8_chars(text)
 
     size = if rest.find('\n') is some(at) { at + 1 } else { rest.size }
     line = rest[..size]
@@ -50,7 +51,7 @@ pub fn Picture.parse(text: Str) -> Picture {
 }
 
 fn split_ending(line: Str) -> (Str, Ending) {
-  claim utf8_chars(line) == utf8_chars(result.0) + codes(result.1.written())
+  claim utf8_chars(line) == utf8_chars(result.0) + code_points(result.1.written())
 
   if line.strip_suffix("\r\n") is some(body) { return (body, :crlf) }
   if line.strip_suffix("\n") is some(body) { return (body, :lf) }
@@ -59,7 +60,7 @@ fn split_ending(line: Str) -> (Str, Ending) {
 
 fn parse_row(line: Str, number: Int) -> Row {
   claim if succeeds {
-    codes(result.written()) == utf8_chars(line) and is_one_line(result.body())
+    code_points(result.written()) == utf8_chars(line) and is_one_line(result.body())
   }
 
   (body, ending) = split_ending(line)
@@ -67,7 +68,7 @@ fn parse_row(line: Str, number: Int) -> Row {
   var sizes = character.sizes(body).reversed()
   while not rest.is_empty() {
     // What's been read, followed by what's left, is the whole line.
-    invariant codes(row.body()) + utf8_chars(rest) == utf8_chars(body)
+    invariant code_points(row.body()) + utf8_chars(rest) == utf8_chars(body)
     invariant row.ending == ending and is_one_line(row.body())
 
     size = sizes.pop() else panic("the sizes add up to the line")
@@ -169,4 +170,4 @@ pub spec fn is_one_line(chars: [Char]) -> Bool {
   every char in chars { char is not '\r' | '\n' }
 }
 
-pub spec fn codes(chars: [Char]) -> [Int] { chars.map(char => Int(u32(char))) }
+pub spec fn code_points(chars: [Char]) -> [Int] { chars.map(char => Int(u32(char))) }

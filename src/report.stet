@@ -1,6 +1,6 @@
 // Writes the map of compromises.
 import unicode
-import ./coloring { Change }
+import ./coloring { ColorChange }
 import ./figure
 import ./marks { Comparison, Mark }
 import ./picture { Cell, Place }
@@ -117,7 +117,7 @@ fn dropped_leads(comparison: Comparison) -> Table {
 }
 
 fn color_changes(comparison: Comparison, grid: [List<Mark>]) -> Table {
-  var counts = Map<Change, Int>()
+  var counts = Map<ColorChange, Int>()
   for place in places_where(grid, mark => mark.is_compromise()) {
     for change in comparison.color_changes(place) { counts.increment(change) }
   }
