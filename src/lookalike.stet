@@ -74,7 +74,7 @@ pub fn find(cell: [Char], target: Target) -> Char? {
 }
 
 fn candidates(cell: [Char]) -> List<Char> {
-  if is_negated_sign(cell) { return [] }
+  if has_separate_stroke(cell) { return [] }
 
   composed = unicode.nfc(Text.from_chars(cell)).char_list().first() else return []
   var found: List<Char> = [composed]
@@ -86,18 +86,22 @@ fn candidates(cell: [Char]) -> List<Char> {
   found + found.map(unicode.upper_char) + found.map(unicode.lower_char)
 }
 
-const negating_slash = '\u{338}'
-
-// A slash on a letter or a digit is only a style.
-fn is_negated_sign(cell: [Char]) -> Bool {
-  cell.any(char => char == negating_slash or char is '\u{337}' | '\u{20d2}' | '\u{20e5}')
+// A negated sign mustn't come out plain, and it can be written in two ways. One is a sign with a
+// separate stroke, which gets no candidates at all. A stroke on a letter or a digit is only a
+// style.
+fn has_separate_stroke(cell: [Char]) -> Bool {
+  cell.any(char => char is '\u{337}' | '\u{338}' | '\u{20d2}' | '\u{20e5}')
     and unicode.category(cell[0]) is :math_symbol
 }
+
+// The other is a single Char, such as ≠, which gets no plain form. `parts` is its decomposition,
+// where Unicode only ever uses this one of the four strokes.
+fn has_built_in_stroke(parts: [Char]) -> Bool { parts.has('\u{338}') }
 
 // Takes off accents and type styles. It's none where that would mislead, as 1 for ½ or = for ≠.
 fn plain_form(char: Char) -> Char? {
   parts = unicode.nfkd("{char}").char_list()
-  if parts.has(negating_slash) { return none }
+  if has_built_in_stroke(parts) { return none }
 
   [plain] = parts.filter(part => unicode.char_width(part) > 0) else return none
 
