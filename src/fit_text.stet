@@ -1,20 +1,6 @@
 // Carries the claims of `fit` from the grid of cells out to the text that's read and written.
 part of fit
 
-// Text whose characters are all in the set, apart from line endings, comes back byte for byte.
-pub proof fn fitting_text_is_unchanged(text: Str, target: Target, glossary: Glossary) {
-  require is_showable(text.char_list(), target)
-  claim if Picture.parse(text) returns art and fit(art, target, glossary).text() returns output {
-    output == text
-  }
-
-  if Picture.parse(text) returns art and fit(art, target, glossary).text() returns output {
-    showable_art_fits(art, target)
-    unicode.utf8_round_trips_text(text)
-    unicode.utf8_round_trips_text(output)
-  }
-}
-
 // The text that's written has only the target's characters, and line endings.
 pub proof fn fitted_text_is_showable(art: Picture, target: Target, glossary: Glossary) {
   claim if fit(art, target, glossary) returns fitted and fitted.text().char_list() returns output {
@@ -30,6 +16,8 @@ pub proof fn fitted_text_is_showable(art: Picture, target: Target, glossary: Glo
 pub spec fn is_showable(chars: [Char], target: Target) -> Bool {
   every char in chars { target.chars.has(char) or char is '\r' | '\n' }
 }
+
+// The rest are steps, toward that claim and `fitting_text_is_unchanged` in coloring.stet.
 
 pub proof fn same_code_points(first: [Char], second: [Char]) {
   require picture.code_points(first) == picture.code_points(second)

@@ -37,13 +37,6 @@ pub fn Comparison.marks(self) -> List<List<Mark>> {
   claim result.size == @art.rows.size
   claim every row in 0..result.size { result[row].size == @art.rows[row].cells.size }
 
-  // A cell is marked as broken exactly when one of its joins is.
-  claim every row in 0..result.size {
-    every column in 0..result[row].size {
-      (result[row][column] is :broken) == @has_break(Place { row, column })
-    }
-  }
-
   // Two cells whose lines came apart are both marked as broken, and no other cell is.
   claim every row in 0..result.size {
     every column in 0..result[row].size {
@@ -99,27 +92,14 @@ pub fn Comparison.is_broken(self, place: Place, side: Side) -> Bool {
 }
 
 fn Comparison.has_break(self, place: Place) -> Bool {
-  // Whatever the rule for joins says, a line never ends in mid-air, or changes weight between two
-  // cells that matched, without counting as a break.
-  claim every side: Side {
-    if @arm_before(place, side) is some(near)
-        and @arm_before(figure.neighbor(place, side), side.opposite()) is some(far)
-        and not result {
-      @fitted_arm(place, side) is some(ours)
-        and @fitted_arm(figure.neighbor(place, side), side.opposite()) is some(theirs)
-        and (near != far or ours == theirs or ours is :universal or theirs is :universal)
-    }
-  }
+  // This is a step toward the claims on `marks`.
+  claim result == @borders_gap(place.row, place.column)
 
   Side.all.any(side => @is_broken(place, side))
 }
 
-spec fn Comparison.arm_before(self, place: Place, side: Side) -> Weight? {
-  @glossary.drawn_shape(try @art.char_at(place))?.arm(side)
-}
-
 fn Comparison.mark(self, place: Place) -> Mark {
-  claim (result is :broken) == @has_break(place)
+  // These are steps toward the claims on `marks`.
   claim (result is :broken) == @borders_gap(place.row, place.column)
   claim @is_truthful(result, place.row, place.column)
 
