@@ -1,6 +1,8 @@
+import ./samples { glossary_for, only }
+
 fn nearest_to(originals: Str, among: Str) -> Text {
-  screen = Target.from_chars(" {among}".char_list()) else panic("it has a space")
-  known = Glossary.look_up("{originals}{among}".char_list())
+  screen = only(among)
+  known = glossary_for(originals, screen)
   pieces = pieces_of(screen, known)
   shapes = originals.char_list().filter_map(char => known.drawn_shape(char))
   Text.from_chars(shapes.map(lines => pieces[nearest(lines, pieces)].char))

@@ -1,9 +1,7 @@
 import ./glossary { Glossary }
+import ./samples { only }
 
-fn found(cell: Str, among: Str) -> Char? {
-  target = Target.from_chars(" {among}".char_list()) else panic("it has a space")
-  find(cell.char_list(), target)
-}
+fn found(cell: Str, among: Str) -> Char? { find(cell.char_list(), only(among)) }
 
 test "a letter keeps as much of itself as the target allows" {
   expect found("e\u{301}", "Eeé") == 'é'
@@ -41,8 +39,7 @@ test "no sign that denies something becomes one that doesn't" {
   denials = chars.filter(
     char => known.describe(char).words().any(word => word is "NOT" | "NEITHER" | "NEGATED")
   )
-  others =
-    Target.from_chars(chars.filter(char => not denials.has(char))) else panic("it has a space")
+  others = only(Text.from_chars(chars.filter(char => not denials.has(char))))
   expect denials.has('≠')
   expect denials.filter(char => find([char], others) is not none) == []
 }

@@ -1,20 +1,11 @@
 import unicode
-import ./colored { Colored }
-import ./samples { escaped, fitted, glossary_for, only, page }
+import ./conversion { Conversion }
+import ./samples { converted, fitted, only, page }
 
+// Marks the given output, in place of the one that the program would choose.
 fn compare(art: Str, output: Str, screen: Target) -> Text {
-  (before, after, known) =
-    (Colored.parse(escaped(art)), Picture.parse(output), glossary_for(art, screen))
-  colors = Coloring(before, has_ice: false)
-  comparison = Comparison {
-    art: before.picture,
-    fitted: after,
-    colors,
-    target: screen,
-    glossary: known,
-  }
-
-  comparison.marks().map(row => Text.from_chars(row.map(mark => mark.symbol))).join("\n")
+  given = Conversion { ..converted(art, screen), fitted: Picture.parse(output) }
+  given.comparison().marks().map(row => Text.from_chars(row.map(mark => mark.symbol))).join("\n")
 }
 
 fn marked(art: Str, screen: Target) -> Text { compare(art, fitted(art, screen), screen) }

@@ -1,16 +1,7 @@
-import ./colored { Colored }
-import ./coloring { Coloring }
-import ./fit
 import ./glossary
-import ./samples { Oddity, escaped, glossary_for, only }
+import ./samples { Oddity, converted, only }
 
-fn map_of(text: Str, set: Str) -> Text {
-  (art, screen) = (Colored.parse(escaped(text)), only(set))
-  known = glossary_for(text, screen)
-  fitted = fit.fit(art.picture, screen, known)
-  colors = Coloring(art, has_ice: false)
-  write(Comparison { art: art.picture, fitted, colors, target: screen, glossary: known })
-}
+fn map_of(art: Str, set: Str) -> Text { converted(art, only(set)).map() }
 
 test "art that fits has no compromises" { expect map_of("─ │", "─│") == ". .\n\nNo compromises.\n" }
 

@@ -1,5 +1,7 @@
-// Targets and generated art for the other tests.
+// Targets, generated art and ways to fit it, for the other tests.
 import ./code_page { CodePage }
+import ./colored { Colored }
+import ./conversion { Conversion }
 import ./fit
 import ./glossary { Glossary }
 import ./picture { Picture }
@@ -18,8 +20,19 @@ pub fn glossary_for(art: Str, screen: Target) -> Glossary {
   Glossary.look_up(art.char_list() + screen.chars.keys())
 }
 
+// Fits uncolored art, with none of the steps for color.
 pub fn fitted(art: Str, screen: Target) -> Text {
   fit.fit(Picture.parse(art), screen, glossary_for(art, screen)).text()
+}
+
+// Takes the steps that main does. The art has ^ for ESC.
+pub fn converted(art: Str, screen: Target, has_ice: Bool = false) -> Conversion {
+  Conversion(Colored.parse(escaped(art)), screen, has_ice)
+}
+
+// Returns the art that main would write, again with ^ for ESC.
+pub fn fitted_in_color(art: Str, screen: Target, has_ice: Bool = false) -> Text {
+  converted(art, screen, has_ice).into_output().text().replace("\u{1b}", "^")
 }
 
 // One of each kind of thing that's awkward to lay out.
