@@ -2,11 +2,11 @@
 """Fits random colored art, and compares the written files with a plain model of the color rules."""
 
 import itertools
-import os
 import random
 import re
-import subprocess
 from collections import Counter
+
+from program import fit_text
 
 SCREEN = [
     tuple(bytes.fromhex(color))
@@ -24,12 +24,6 @@ SET = " ─│┌aé?犬o\u0308"
 # Each character, with its columns and the code points that it becomes.
 SIZES = {char: (1, 1) for char in [*"─│╭┼╳★a ", "e\u0301", "a\u200b"]}
 SIZES |= {"猫": (2, 2), "犬": (2, 1), "👩\u200d💻": (2, 2), "o\u0308": (1, 2)}
-
-
-def fit(art, options):
-    command = [os.environ["PROGRAM"], "--chars", "set", *options]
-    done = subprocess.run(command, input=art.encode(), capture_output=True, check=True)
-    return done.stdout.decode(), done.stderr.decode()
 
 
 def random_numbers(only_known):
@@ -93,7 +87,7 @@ def paint(pen, ice):
 
 def check(only_known, ice):
     rows = [random.choices(list(SIZES), k=random.randrange(60)) for _ in range(500)]
-    uncolored = fit("".join("".join(row) + "\r\n" for row in rows), [])
+    uncolored = fit_text("".join("".join(row) + "\r\n" for row in rows), "--chars", "set")
     art, output, grid, pen, changes = "", "", [], {}, Counter()
     for row, rest, marks in zip(rows, uncolored[0].split("\r\n"), uncolored[1].split("\n")):
         previous, column = PLAIN, 0
@@ -122,7 +116,8 @@ def check(only_known, ice):
         output += PLAIN * (not only_known and previous != PLAIN) + "\r\n"
         grid.append(marks)
 
-    actual, report = fit(art, ["--ice"] * ice)
+    options = ["--chars", "set"] + ["--ice"] * ice
+    actual, report = fit_text(art, *options)
     assert actual == output
     assert report.split("\n")[:len(rows)] == grid and "\x1b" not in report
     assert report.partition("\nColors:\n")[2].splitlines() == [
@@ -132,8 +127,8 @@ def check(only_known, ice):
 
     assert CODE.sub("", actual) == uncolored[0] and "Broken joins" in report
     assert {int(number or 0) for listed in CODE.findall(actual) for number in listed.split(";")} <= set(KNOWN)
-    assert fit(actual, ["--ice"] * ice)[0] == actual
-    assert fit(art, ["--no-color"] + ["--ice"] * ice) == uncolored
+    assert fit_text(actual, *options)[0] == actual
+    assert fit_text(art, "--no-color", *options) == uncolored
 
 
 random.seed(1)

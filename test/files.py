@@ -2,9 +2,10 @@
 """Sends the art and the map to each kind of file, in each way, and checks that nothing is lost."""
 
 import itertools
-import subprocess
 import sys
 from pathlib import Path
+
+from program import run_in_shell
 
 INPUTS = {"art": "┏━┓\n", "set": " +=\n"}
 FITTED, MAP = "+=+\n", "awa\n"
@@ -28,10 +29,8 @@ def contents(name):
 
 def problem(arguments, out_file, map_file):
     before = {**INPUTS, "old": "an earlier release\n"}
-    for name, text in before.items():
-        Path(name).write_text(text, "utf-8")
     Path("new").unlink(missing_ok=True)
-    status = subprocess.run(f'"$PROGRAM" {arguments}', shell=True, capture_output=True).returncode
+    status = run_in_shell(arguments, {name: text.encode() for name, text in before.items()}).returncode
 
     # Two streams may share a file, since the map then follows the art.
     is_shared = out_file == map_file and arguments.count(">>") < 2

@@ -2,9 +2,10 @@
 """Causes each kind of error with standard error sent to each input, and checks every byte."""
 
 import itertools
-import subprocess
 import sys
 from pathlib import Path
+
+from program import run_in_shell
 
 FILES = {"art": "┏━┓\n".encode(), "set": b" +=\n", "log": b""}
 
@@ -26,21 +27,19 @@ ERRORS = [
 ]
 
 
-def run(arguments, files):
+def outcome(arguments, files):
     """Returns the exit code, and what the files then hold."""
-    for name, held in files.items():
-        Path(name).write_bytes(held)
-    status = subprocess.run(f'"$PROGRAM" {arguments}', shell=True, capture_output=True).returncode
+    status = run_in_shell(arguments, files).returncode
     return status, {name: Path(name).read_bytes() for name in files}
 
 
 def check(arguments, files, code, inputs):
-    status, after = run(f"{arguments} 2> log", files)
+    status, after = outcome(f"{arguments} 2> log", files)
     if status != code or not after["log"].startswith(b"boxfit: "):
         yield f"{arguments}: the error wasn't reported"
 
     for way, name in itertools.product(["2>>", "2<>"], inputs):
-        if run(f"{arguments} {way} {name}", files) != (code, files):
+        if outcome(f"{arguments} {way} {name}", files) != (code, files):
             yield f"{arguments} {way} {name}: an input or the exit code changed"
 
 

@@ -2,9 +2,10 @@
 """Sends both standard streams to one file, in each way, and checks that it gets what a pipe does."""
 
 import itertools
-import subprocess
 import sys
 from pathlib import Path
+
+from program import run_in_shell
 
 STREAMS = ["/dev/stdout", "/dev/stderr", "/dev/fd/1", "/dev/fd/2"]
 OUTS = ["", *[f"--out {stream}" for stream in STREAMS]]
@@ -12,20 +13,15 @@ OUTS = ["", *[f"--out {stream}" for stream in STREAMS]]
 MAPS = ["", *[f"--map {stream}" for stream in STREAMS], "--map gone/map"]
 REDIRECTIONS = ["> o 2>&1", "> o 2> o", "> o 2> link", ">> o 2> o", "> o 2>> o", "1<> o 2<> o"]
 
-
-def run(arguments):
-    return subprocess.run(f'"$PROGRAM" art {arguments}', shell=True, capture_output=True)
-
-
 Path("art").write_text("┏━┓\n┗━┛\n", "utf-8")
 Path("link").symlink_to("o")
 problems = []
 for out, marks in itertools.product(OUTS, MAPS):
-    piped = run(f"{out} {marks} 2>&1")
+    piped = run_in_shell(f"art {out} {marks} 2>&1")
     assert piped.stdout.decode().startswith("╔═╗\n╚═╝\n" + ("boxfit: " if "gone" in marks else "www"))
     for redirection in REDIRECTIONS:
         Path("o").unlink(missing_ok=True)
-        status = run(f"{out} {marks} {redirection}").returncode
+        status = run_in_shell(f"art {out} {marks} {redirection}").returncode
         if (status, Path("o").read_bytes()) != (piped.returncode, piped.stdout):
             problems.append(f"{out} {marks} {redirection}: the file differs from the pipe")
 

@@ -1,11 +1,11 @@
 #!/usr/bin/env python3
 """Fits a large random tangle and many frames, and checks the written files against the spec's rules."""
 
-import os
 import random
-import subprocess
 from collections import Counter
 from pathlib import Path
+
+from program import fit_text
 
 # arms.txt has each character's up, down, left and right arms, written by eye so as not to share the
 # program's reading of names. The weights are light, heavy, double and, for ASCII's +, any.
@@ -13,12 +13,6 @@ BY_EYE = Path(__file__).with_name("arms.txt").read_text("utf-8")
 ARMS = {entry[0]: entry[1:] for entry in f"{BY_EYE} -..ll =..dd |ll.. +****".split()}
 DIAGONALS = "╱╲╳"
 UP, DOWN, LEFT, RIGHT = range(4)
-
-
-def fit(art, options):
-    Path("art").write_text(art, "utf-8")
-    subprocess.run([os.environ["PROGRAM"], "art", "-o", "out", "-m", "map", *options], check=True)
-    return Path("out").read_text("utf-8"), Path("map").read_text("utf-8")
 
 
 def meetings(rows):
@@ -78,7 +72,7 @@ def check_lists(report, broken, cells):
 
 def check(rows, options, allowed):
     """Returns the number of cells that are marked as broken."""
-    output, report = fit("\n".join(rows), options)
+    output, report = fit_text("\n".join(rows), *options)
     fitted, marks = output.split("\n"), report.split("\n")[:len(rows)]
     assert list(map(len, fitted)) == list(map(len, marks)) == list(map(len, rows))
     assert set(output) <= set(allowed + "\n")
@@ -94,7 +88,7 @@ def check(rows, options, allowed):
         assert (mark in ". ") == (before == after and mark not in "!?")
         assert before == after or before in ARMS or before not in allowed
 
-    assert fit(output, options)[0] == output
+    assert fit_text(output, *options)[0] == output
     return len(marked)
 
 

@@ -3,9 +3,11 @@
 import os
 import subprocess
 
+from program import PROGRAM
+
 
 def cpu_seconds(art, *options):
     before = os.times().children_user
-    command = [os.environ["PROGRAM"], "--out", os.devnull, "--map", os.devnull, *options]
+    command = [PROGRAM, "--out", os.devnull, "--map", os.devnull, *options]
     subprocess.run(command, input=art.encode(), check=True, timeout=300)
     return os.times().children_user - before
