@@ -56,4 +56,9 @@ for bad in ["gone", "loop"]:
     problems += check(f"{bad} --map map --chars set", FILES, 2, ["set"])
 problems += check("art --map map --to utf-8", FILES, 2, ["art"])
 
+# With no --map, sending standard error to the art is itself the error.
+for way in [">> art 2>&1", "2>> art", "2<> art"]:
+    if outcome(f"art {way}", FILES) != (2, FILES):
+        problems.append(f"art {way}: the art changed, or the run wasn't refused")
+
 sys.exit("\n".join(problems) or None)

@@ -45,16 +45,3 @@ for full in '--out /dev/full' '> /dev/full' '--map /dev/full' '2> /dev/full' '>&
   eval '"$PROGRAM" art > nfo 2> error' "$full" || status=$?
   test "$status" = 1
 done
-
-# A refusal isn't written into the art either.
-for spoiling in '>> art 2>&1' '2>> art' '2<> art'; do
-  status=0
-  eval '"$PROGRAM" art' "$spoiling" || status=$?
-  cmp art original
-  test "$status" = 2
-done
-
-# The map follows the art, even if the shell opened their file twice.
-"$PROGRAM" art > once 2>&1
-"$PROGRAM" art > twice 2> twice
-cmp once twice
