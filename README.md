@@ -98,7 +98,7 @@ split.
 A negated sign has no substitute, so it's marked `x` unless the set has all of it. That means a sign such as
 ≠, or a mathematical one (Unicode's category Sm) that carries U+0337, U+0338, U+20D2 or U+20E5. The rule goes
 no further: slashed letters, digits and punctuation, and text struck out by U+0336 or another mark,
-come out plain.
+come out plain. And a ≠ that's in the set stays, marked `~`, if only an accent on it has to go.
 
 ### The PC's symbols
 `--to pc`, in any mix of upper and lower case, is cp437 with the 32 symbols that a real PC shows for its
